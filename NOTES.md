@@ -1,0 +1,15 @@
+# Notes
+
+## Open questions about the spec
+1. **What if a switch of channel would go backward?** After 1.2.0-rc.2, a restart on `beta` gives 1.2.0-beta.1, which is lower. It's refused. The other way to stay greater is to skip to 1.2.1-beta.1, but that gives up 1.2.0 for good, and nobody asked to.
+2. **Can a pre-release be made final with no new entries, or only internal ones?** Not today. The spec refuses internal entries without exception, and with no entries there's none to name as the one that decided. To turn 2.0.0-rc.3 into 2.0.0, pass all the entries since the last stable release.
+3. **What does a feature do below 1.0.0?** The spec only changes the rule for breaking changes, so a feature raises the minor number as usual. It follows that no changelog takes a project from 0.x to 1.0.0. Its owner picks that version, or 1.0.0-rc.1, by hand.
+
+## Rules that must always hold
+1. The next version is always greater than the last one, whatever build metadata either has.
+2. A breaking change never reaches me as a compatible upgrade, and a feature never as a patch. Below 1.0.0, a breaking change raises only the minor number.
+3. A version that I parse, print and parse again is the same version.
+4. The next version has only the build metadata that I asked for, and never the last one's.
+5. Internal changes alone never make a release, unless I ask for a pre-release.
+6. Continuing a pre-release adds one to its counter, and switching channels starts it again.
+7. The entry that's named as the reason is one of mine, and none of the others is more serious.
