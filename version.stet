@@ -1,0 +1,97 @@
+// A version as Semantic Versioning 2.0.0 defines it, and its text.
+
+pub type Number = Int where 0 <= it
+
+// Identifiers are kept as text, even numeric ones, so they can be of any length.
+pub type PreReleaseIdentifier = Text where is_pre_release_identifier(it)
+pub type BuildIdentifier = Text where is_identifier(it)
+
+// `==` compares build metadata too.
+pub data Version {
+  major: Number,
+  minor: Number,
+  patch: Number,
+  pre_release: List<PreReleaseIdentifier> = [],
+  build: List<BuildIdentifier> = [],
+}
+
+pub type InvalidVersion =
+  | not_three_numbers
+  | bad_number
+  | number_too_large
+  | bad_pre_release
+  | bad_build
+
+InvalidVersion is Shown {
+  fn text(self) -> Text {
+    match self {
+      :not_three_numbers => "a version needs three numbers, as in 1.4.2"
+      :bad_number => "a version's numbers must be digits, with no leading zero"
+      :number_too_large => "a version's numbers can't be more than {Int.max_value()}"
+      :bad_pre_release =>
+        "a pre-release must be words or numbers with dots between them, as in rc.1"
+      :bad_build => "build metadata must be letters, digits or hyphens with dots between them"
+    }
+  }
+}
+
+pub fn is_identifier(text: Str) -> Bool {
+  text.size > 0 and text.bytes.all(byte => byte is '0'..='9' | 'a'..='z' | 'A'..='Z' | '-')
+}
+
+pub fn is_digits(text: Str) -> Bool { text.bytes.all(byte => byte is '0'..='9') }
+
+// Leading zeros would give one number several spellings.
+fn is_number(text: Str) -> Bool {
+  text.size > 0 and is_digits(text) and (text.size == 1 or text[0] != '0')
+}
+
+pub fn is_pre_release_identifier(text: Str) -> Bool {
+  is_identifier(text) and (is_number(text) or not is_digits(text))
+}
+
+// Reads text such as "1.4.2" or "2.0.0-rc.1+sha.5114f85".
+pub fn Version.parse(text: Str) -> Version fails InvalidVersion {
+  // Build metadata is cut off first, since it may have hyphens.
+  (release, build) = text.cut('+')
+  (numbers, pre_release) = release.cut('-')
+  [major, minor, patch] = numbers.split('.').list() else fail :not_three_numbers
+
+  Version {
+    major: parse_number(major),
+    minor: parse_number(minor),
+    patch: parse_number(patch),
+    pre_release: if pre_release is some(dotted) {
+      parse_pre_release(dotted) else fail :bad_pre_release
+    } else {
+      []
+    },
+    build: if build is some(dotted) { parse_build(dotted) else fail :bad_build } else { [] },
+  }
+}
+
+fn parse_number(text: Str) -> Number fails InvalidVersion {
+  if not is_number(text) { fail :bad_number }
+  text.bytes.parse_digits(10) else fail :number_too_large
+}
+
+fn parse_pre_release(text: Str) -> List<PreReleaseIdentifier>? {
+  var identifiers = List<PreReleaseIdentifier>()
+  for part in text.split('.') { identifiers.push(try PreReleaseIdentifier.of(part)) }
+  identifiers
+}
+
+pub fn parse_build(text: Str) -> List<BuildIdentifier>? {
+  var identifiers = List<BuildIdentifier>()
+  for part in text.split('.') { identifiers.push(try BuildIdentifier.of(part)) }
+  identifiers
+}
+
+pub Version is Shown {
+  fn text(self) -> Text {
+    var text = "{@major}.{@minor}.{@patch}"
+    if not @pre_release.is_empty() { text += "-{@pre_release.join(".")}" }
+    if not @build.is_empty() { text += "+{@build.join(".")}" }
+    text
+  }
+}

@@ -1,0 +1,60 @@
+test "a version is read into its parts" {
+  expect Version.parse("1.4.2") == Version { major: 1, minor: 4, patch: 2 }
+  expect Version.parse("2.0.10-rc-x.1+linux-arm.007") == Version {
+    major: 2,
+    minor: 0,
+    patch: 10,
+    pre_release: ["rc-x", "1"],
+    build: ["linux-arm", "007"],
+  }
+}
+
+test "a hyphen in build metadata doesn't start a pre-release" {
+  expect Version.parse("1.0.0+a-b") == Version { major: 1, minor: 0, patch: 0, build: ["a-b"] }
+}
+
+test "a valid version prints as it was written" {
+  text = each(
+    "0.0.0",
+    "10.20.30",
+    "1.0.0-alpha",
+    "1.0.0-0.3.7",
+    "1.0.0-x-y-z.--",
+    "1.0.0--",
+    "1.0.0-0a.00a",
+    "1.0.0-alpha+001",
+    "1.0.0+21AF26D3----117B344092BD",
+    "1.0.0-rc.99999999999999999999999999",
+    "9223372036854775807.9223372036854775807.9223372036854775807",
+  )
+
+  expect "{Version.parse(text)}" == text
+}
+
+test "a version has three numbers" {
+  expect Version.parse(
+    each("", "1", "1.2", "1.2.3.4", "1.2-rc.1", "-1.2.3", "+1.2.3")
+  ) fails :not_three_numbers
+}
+
+test "a number is plain digits" {
+  expect Version.parse(
+    each("v1.2.3", " 1.2.3", "1.2.3\n", "01.2.3", "1.00.3", "1..3", "1.2.x", "1.2.٣")
+  ) fails :bad_number
+}
+
+expect Version.parse("9223372036854775808.0.0") fails :number_too_large
+
+test "a malformed pre-release is refused" {
+  expect Version.parse(
+    "1.2.3-{each("", "rc.", ".rc", "rc..1", "rc.01", "r_c", "bêta", "+b")}"
+  ) fails :bad_pre_release
+}
+
+test "malformed build metadata is refused" {
+  expect Version.parse("1.2.3+{each("", "a.", "a..b", "a+b", "a b", "é")}") fails :bad_build
+}
+
+test "any version reads back from its text" (version: Version) {
+  expect Version.parse(version.text()) == version
+}
