@@ -3,14 +3,13 @@
 pub module
 
 must be proved
+must not panic
+must terminate
 
 import ./version
 
-pub type BuildIdentifier = version.BuildIdentifier
-
-pub type PreReleaseIdentifier = version.PreReleaseIdentifier
-
-pub type Number = version.Number
-
 pub type Version = version.Version
+pub type Number = version.Number
+pub type PreReleaseIdentifier = version.PreReleaseIdentifier
+pub type BuildIdentifier = version.BuildIdentifier
 pub type InvalidVersion = version.InvalidVersion

@@ -1,5 +1,7 @@
 // A version as Semantic Versioning 2.0.0 defines it, and its text.
 
+part proofs/version
+
 pub type Number = Int where 0 <= it
 
 // Identifiers are kept as text, even numeric ones, so they can be of any length.
@@ -52,10 +54,17 @@ pub fn is_pre_release_identifier(text: Str) -> Bool {
 
 // Reads text such as "1.4.2" or "2.0.0-rc.1+sha.5114f85".
 pub fn Version.parse(text: Str) -> Version fails InvalidVersion {
+  claim if succeeds { spelling(result) == text }
+
+  proof cut_is(text, '+')
+  proof cut_is(text.cut('+').0, '-')
+
   // Build metadata is cut off first, since it may have hyphens.
   (release, build) = text.cut('+')
   (numbers, pre_release) = release.cut('-')
   [major, minor, patch] = numbers.split('.').list() else fail :not_three_numbers
+  proof parts_rejoin(numbers, numbers.bytes.parts('.'), ".")
+  prove numbers == major + "." + minor + "." + patch
 
   Version {
     major: parse_number(major),
@@ -71,17 +80,33 @@ pub fn Version.parse(text: Str) -> Version fails InvalidVersion {
 }
 
 fn parse_number(text: Str) -> Number fails InvalidVersion {
+  claim if succeeds { decimal(result) == text } by { one_decimal(text) }
+
   if not is_number(text) { fail :bad_number }
   text.bytes.parse_digits(10) else fail :number_too_large
 }
 
 fn parse_pre_release(text: Str) -> List<PreReleaseIdentifier>? {
+  claim (result is not none)
+    == every part in text.bytes.parts('.') { fits_pre_release_grammar(part) }
+  claim if result is some(found) { found == text.bytes.parts('.') }
+  claim if result is some(found) { found.size > 0 and found.join(".") == text } by {
+    parts_rejoin(text, text.bytes.parts('.'), ".")
+  }
+
   var identifiers = List<PreReleaseIdentifier>()
   for part in text.split('.') { identifiers.push(try PreReleaseIdentifier.of(part)) }
   identifiers
 }
 
 pub fn parse_build(text: Str) -> List<BuildIdentifier>? {
+  claim (result is not none)
+    == every part in text.bytes.parts('.') { fits_identifier_grammar(part) }
+  claim if result is some(found) { found == text.bytes.parts('.') }
+  claim if result is some(found) { found.size > 0 and found.join(".") == text } by {
+    parts_rejoin(text, text.bytes.parts('.'), ".")
+  }
+
   var identifiers = List<BuildIdentifier>()
   for part in text.split('.') { identifiers.push(try BuildIdentifier.of(part)) }
   identifiers
@@ -89,9 +114,33 @@ pub fn parse_build(text: Str) -> List<BuildIdentifier>? {
 
 pub Version is Shown {
   fn text(self) -> Text {
+    claim result == spelling(self)
+
     var text = "{@major}.{@minor}.{@patch}"
     if not @pre_release.is_empty() { text += "-{@pre_release.join(".")}" }
     if not @build.is_empty() { text += "+{@build.join(".")}" }
     text
   }
+}
+
+// How a version is written, for the claims above.
+pub spec fn spelling(version: Version) -> [u8] {
+  numbers_spelling(version) + suffix('-', version.pre_release) + suffix('+', version.build)
+}
+
+spec fn numbers_spelling(version: Version) -> [u8] {
+  decimal(version.major) + ['.'] + decimal(version.minor) + ['.'] + decimal(version.patch)
+}
+
+spec fn suffix(mark: u8, identifiers: [[u8]]) -> [u8] {
+  if identifiers.size == 0 { [] } else { [mark] + identifiers.join(".") }
+}
+
+spec fn fits_identifier_grammar(text: [u8]) -> Bool {
+  text.size > 0 and every byte in text { byte is '0'..='9' | 'a'..='z' | 'A'..='Z' | '-' }
+}
+
+spec fn fits_pre_release_grammar(text: [u8]) -> Bool {
+  fits_identifier_grammar(text)
+    and (text.size == 1 or text[0] != '0' or any byte in text { byte is not '0'..='9' })
 }
