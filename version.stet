@@ -1,6 +1,6 @@
 // A version as Semantic Versioning 2.0.0 defines it, and its text.
 
-part proofs/version
+part precedence, proofs/version, proofs/precedence
 
 pub type Number = Int where 0 <= it
 
@@ -8,7 +8,7 @@ pub type Number = Int where 0 <= it
 pub type PreReleaseIdentifier = Text where is_pre_release_identifier(it)
 pub type BuildIdentifier = Text where is_identifier(it)
 
-// `==` compares build metadata too.
+// `==` compares build metadata too. To order versions, use `precedes`, which ignores it.
 pub data Version {
   major: Number,
   minor: Number,

@@ -58,3 +58,37 @@ test "malformed build metadata is refused" {
 test "any version reads back from its text" (version: Version) {
   expect Version.parse(version.text()) == version
 }
+
+// This has the examples in section 11 of Semantic Versioning 2.0.0.
+const ascending: List<Text> = [
+  "0.9.10",
+  "0.10.0",
+  "1.0.0-9",
+  "1.0.0-10",
+  "1.0.0-99999999999999999999",
+  "1.0.0-100000000000000000000",
+  "1.0.0--",
+  "1.0.0-10a",
+  "1.0.0-9a",
+  "1.0.0-RC",
+  "1.0.0-alpha",
+  "1.0.0-alpha.1",
+  "1.0.0-alpha.beta",
+  "1.0.0-beta",
+  "1.0.0-beta.2",
+  "1.0.0-beta.11",
+  "1.0.0-rc.1",
+  "1.0.0",
+  "2.0.0",
+  "2.1.0",
+  "2.1.1",
+]
+
+test "versions are ordered as the standard says, whatever their build metadata" {
+  for i, left in ascending {
+    for j, right in ascending {
+      expect Version.parse(left).precedes(Version.parse(right)) == (i < j)
+      expect Version.parse("{left}+1").precedes(Version.parse("{right}+2")) == (i < j)
+    }
+  }
+}
