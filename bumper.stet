@@ -6,6 +6,7 @@ must be proved
 must not panic
 must terminate
 
+import ./changelog { decides, most_serious_kind }
 import ./version
 
 pub type Version = version.Version
@@ -13,3 +14,116 @@ pub type Number = version.Number
 pub type PreReleaseIdentifier = version.PreReleaseIdentifier
 pub type BuildIdentifier = version.BuildIdentifier
 pub type InvalidVersion = version.InvalidVersion
+pub type Kind = changelog.Kind
+pub type Entry = changelog.Entry
+
+// `decided_by` is the first entry of the most serious kind, and `entry_index` is its position.
+pub data Release { version: Version, decided_by: Entry, entry_index: Size }
+
+pub type Refusal = no_entries | only_internal | number_too_large
+
+Refusal is Shown {
+  fn text(self) -> Text {
+    match self {
+      :no_entries => "there are no changelog entries to release"
+      :only_internal => "internal changes alone can only make a pre-release"
+      :number_too_large => "the next version would need a number above {Int.max_value()}"
+    }
+  }
+}
+
+// Returns the release that follows `last`, given the changelog entries that are new since then.
+pub fn next(last: Version, entries: [Entry]) -> Release fails Refusal {
+  spec due = due_numbers(last, most_serious_kind(entries))
+
+  claim if succeeds { last.precedes(result.version) }
+  claim if succeeds {
+    has_numbers(result.version, due) and not result.version.is_pre_release()
+  }
+
+  claim if succeeds {
+    decides(entries, result.entry_index) and result.decided_by == entries[result.entry_index]
+  }
+
+  // These are all the reasons for a refusal, in the order that they're reported.
+  claim if entries.is_empty() {
+    fails :no_entries
+  } else if every entry in entries { entry.kind == :internal } {
+    fails :only_internal
+  } else if is_too_large(due) {
+    fails :number_too_large
+  } else {
+    succeeds
+  }
+
+  entry_index = changelog.find_deciding(entries) else fail :no_entries
+  decided_by = entries[entry_index]
+  if decided_by.kind == :internal { fail :only_internal }
+
+  Release {
+    version: raise(last, place_to_raise(decided_by.kind, last.major)),
+    decided_by,
+    entry_index,
+  }
+}
+
+type Place = major | minor | patch
+
+table place_to_raise(kind: Kind, major: Number) -> Place {
+  :breaking         | 0 => :minor
+  :breaking         | _ => :major
+  :feature          | _ => :minor
+  :fix or :internal | _ => :patch
+}
+
+// Returns the stable version that a change in this place leads to.
+fn raise(last: Version, place: Place) -> Version fails Refusal {
+  Version { major, minor, patch, .. } = last
+  if is_already_raised(last, place) { return Version { major, minor, patch } }
+
+  match place {
+    :major => Version { major: increment(major), minor: 0, patch: 0 }
+    :minor => Version { major, minor: increment(minor), patch: 0 }
+    :patch => Version { major, minor, patch: increment(patch) }
+  }
+}
+
+// A pre-release comes before its own numbers, so 1.3.0-rc.1 has room for a feature but not for a
+// breaking change.
+fn is_already_raised(last: Version, place: Place) -> Bool {
+  last.is_pre_release() and match place {
+    :major => last.minor == 0 and last.patch == 0
+    :minor => last.patch == 0
+    :patch => true
+  }
+}
+
+fn increment(number: Number) -> Number fails Refusal {
+  number.checked_add(1) else fail :number_too_large
+}
+
+// The claims on `next` use the definitions below, which are kept apart from the code on purpose.
+
+spec data Numbers { major: Int, minor: Int, patch: Int }
+
+// The lowest stable version above `last` that has zeros after the place that this kind raises.
+spec fn due_numbers(last: Version, kind: Kind) -> Numbers {
+  step = if last.pre_release.size == 0 { 1 } else { 0 }
+  if kind == :breaking and last.major >= 1 {
+    Numbers { major: last.major + min(1, step + last.minor + last.patch), minor: 0, patch: 0 }
+  } else if kind == :breaking or kind == :feature {
+    Numbers { major: last.major, minor: last.minor + min(1, step + last.patch), patch: 0 }
+  } else {
+    Numbers { major: last.major, minor: last.minor, patch: last.patch + step }
+  }
+}
+
+spec fn has_numbers(version: Version, numbers: Numbers) -> Bool {
+  version.major == numbers.major
+    and version.minor == numbers.minor
+    and version.patch == numbers.patch
+}
+
+spec fn is_too_large(numbers: Numbers) -> Bool {
+  max(numbers.major, max(numbers.minor, numbers.patch)) > Int.max_value()
+}

@@ -1,0 +1,63 @@
+const largest = 9223372036854775807
+
+fn entries_of(kinds: [Kind]) -> List<Entry> {
+  kinds.map(kind => Entry { kind, summary: kind.name })
+}
+
+fn after(last: Str, kinds: [Kind]) -> Text {
+  next(Version.parse(last), entries_of(kinds)).version.text()
+}
+
+test "the most serious entry raises its number, and zeroes the later ones" {
+  expect after("1.4.2", [:fix]) == "1.4.3"
+  expect after("1.4.2", [:internal, :fix, :fix]) == "1.4.3"
+  expect after("1.9.2", [:fix, :feature]) == "1.10.0"
+  expect after("1.4.2", [:feature, :breaking, :fix]) == "2.0.0"
+  expect after("1.0.0", [:breaking]) == "2.0.0"
+}
+
+test "below 1.0.0, a breaking change raises only the minor number" {
+  expect after("0.4.2", [:breaking]) == "0.5.0"
+  expect after("0.0.3", [:breaking]) == "0.1.0"
+  expect after("0.4.2", [:feature]) == "0.5.0"
+  expect after("0.0.0", [:fix]) == "0.0.1"
+}
+
+test "a pre-release becomes final if its numbers have room for the changes" {
+  expect after("2.0.0-rc.3", [each(Kind.breaking, :feature, :fix)]) == "2.0.0"
+  expect after("1.0.0-rc.1", [:breaking]) == "1.0.0"
+  expect after("1.3.0-rc.1", [:feature]) == "1.3.0"
+  expect after("0.3.0-rc.1", [:breaking]) == "0.3.0"
+  expect after("1.3.1-rc.1", [:fix]) == "1.3.1"
+}
+
+test "a pre-release is passed over if the changes outgrow it" {
+  expect after("1.3.0-rc.1", [:breaking]) == "2.0.0"
+  expect after("1.0.1-rc.1", [:breaking]) == "2.0.0"
+  expect after("1.3.1-rc.1", [:feature]) == "1.4.0"
+  expect after("0.3.1-rc.1", [:breaking]) == "0.4.0"
+}
+
+test "the first of the most serious entries decides, even where a feature gives the same version" {
+  entries = [
+    Entry { kind: :feature, summary: "Add --json" },
+    Entry { kind: :breaking, summary: "Remove --xml" },
+    Entry { kind: :breaking, summary: "Rename --out" },
+  ]
+
+  release = next(Version.parse(each("1.4.2", "0.4.2")), entries)
+  expect release.entry_index == 1 and release.decided_by.summary == "Remove --xml"
+}
+
+test "nothing, or only internal changes, can't be released" {
+  last = each("1.4.2", "0.4.2", "2.0.0-rc.1")
+  expect after(last, []) fails Refusal.no_entries
+  expect after(last, [:internal, :internal]) fails Refusal.only_internal
+}
+
+test "a number never wraps around" {
+  expect after("{largest}.0.0", [:breaking]) fails Refusal.number_too_large
+  expect after("1.{largest}.0", [:feature]) fails Refusal.number_too_large
+  expect after("1.0.{largest}", [:fix]) fails Refusal.number_too_large
+  expect after("1.{largest}.{largest}", [:breaking]) == "2.0.0"
+}
