@@ -7,7 +7,9 @@ must not panic
 must terminate
 
 import ./changelog { decides, most_serious_kind }
-import ./version
+import ./version {
+  fits_identifier_grammar, identifiers_are_lower, is_digits, is_identifier, is_numeric,
+}
 
 pub type Version = version.Version
 pub type Number = version.Number
@@ -20,25 +22,39 @@ pub type Entry = changelog.Entry
 // `decided_by` is the first entry of the most serious kind, and `entry_index` is its position.
 pub data Release { version: Version, decided_by: Entry, entry_index: Size }
 
-pub type Refusal = no_entries | only_internal | number_too_large
+pub type Refusal =
+  | bad_channel
+  | no_entries
+  | only_internal
+  | number_too_large
+  | channel_goes_backward
 
 Refusal is Shown {
   fn text(self) -> Text {
     match self {
+      :bad_channel =>
+        "a channel must be one word of letters, digits or hyphens, and not just digits"
       :no_entries => "there are no changelog entries to release"
       :only_internal => "internal changes alone can only make a pre-release"
       :number_too_large => "the next version would need a number above {Int.max_value()}"
+      :channel_goes_backward => "starting that channel would give a version below the last one"
     }
   }
 }
 
 // Returns the release that follows `last`, given the changelog entries that are new since then.
-pub fn next(last: Version, entries: [Entry]) -> Release fails Refusal {
+// With a channel, such as "rc", it's a pre-release.
+pub fn next(last: Version, entries: [Entry], channel: Str? = none) -> Release fails Refusal {
   spec due = due_numbers(last, most_serious_kind(entries))
 
   claim if succeeds { last.precedes(result.version) }
+  claim if succeeds { has_numbers(result.version, due) }
   claim if succeeds {
-    has_numbers(result.version, due) and not result.version.is_pre_release()
+    if channel is some(name) {
+      result.version.pre_release == due_pre_release(last, due, name)
+    } else {
+      result.version.pre_release.is_empty()
+    }
   }
 
   claim if succeeds {
@@ -46,25 +62,42 @@ pub fn next(last: Version, entries: [Entry]) -> Release fails Refusal {
   }
 
   // These are all the reasons for a refusal, in the order that they're reported.
-  claim if entries.is_empty() {
+  claim if channel is some(name) and (not fits_identifier_grammar(name) or is_numeric(name)) {
+    fails :bad_channel
+  } else if entries.is_empty() {
     fails :no_entries
-  } else if every entry in entries { entry.kind == :internal } {
+  } else if channel is none and every entry in entries { entry.kind == :internal } {
     fails :only_internal
   } else if is_too_large(due) {
     fails :number_too_large
+  } else if channel is some(name) and due_counter(last, due, name) > Int.max_value() {
+    fails :number_too_large
+  } else if channel is some(name)
+      and has_numbers(last, due)
+      and not identifiers_are_lower(last.pre_release, due_pre_release(last, due, name)) {
+    fails :channel_goes_backward
   } else {
     succeeds
   }
 
+  if channel is some(name) and not is_channel(name) { fail :bad_channel }
+
   entry_index = changelog.find_deciding(entries) else fail :no_entries
   decided_by = entries[entry_index]
-  if decided_by.kind == :internal { fail :only_internal }
+  if decided_by.kind == :internal and channel is none { fail :only_internal }
 
-  Release {
-    version: raise(last, place_to_raise(decided_by.kind, last.major)),
-    decided_by,
-    entry_index,
+  var version = raise(last, place_to_raise(decided_by.kind, last.major))
+  if channel is some(name) {
+    counter = if version.has_same_numbers(last) {
+      next_counter(last.pre_release, name)
+    } else {
+      first_counter
+    }
+
+    version.pre_release = [name, "{counter}"]
   }
+
+  Release { version, decided_by, entry_index }
 }
 
 type Place = major | minor | patch
@@ -98,6 +131,24 @@ fn is_already_raised(last: Version, place: Place) -> Bool {
   }
 }
 
+const first_counter = 1
+
+// Digits alone would be read as a counter.
+fn is_channel(name: Str) -> Bool { is_identifier(name) and not is_digits(name) }
+
+// Returns the channel's counter for a pre-release that has the same numbers as the last one.
+fn next_counter(last: [PreReleaseIdentifier], channel: Str) -> Number fails Refusal {
+  match last {
+    [name, counter, ..] if name == channel => {
+      // A word sorts above every counter, so nothing on the channel rc can follow rc.final.
+      if not is_digits(counter) { fail :channel_goes_backward }
+      increment(counter.bytes.parse_digits(10) else fail :number_too_large)
+    }
+    [name, ..] if not is_digits(name) and channel < name => fail :channel_goes_backward
+    else => first_counter
+  }
+}
+
 fn increment(number: Number) -> Number fails Refusal {
   number.checked_add(1) else fail :number_too_large
 }
@@ -116,6 +167,19 @@ spec fn due_numbers(last: Version, kind: Kind) -> Numbers {
   } else {
     Numbers { major: last.major, minor: last.minor, patch: last.patch + step }
   }
+}
+
+spec fn due_pre_release(last: Version, due: Numbers, channel: [u8]) -> [[u8]] {
+  [channel, decimal(due_counter(last, due, channel))]
+}
+
+spec fn due_counter(last: Version, due: Numbers, channel: [u8]) -> Int {
+  previous = last.pre_release
+  is_continued = has_numbers(last, due)
+    and previous.size >= 2
+    and previous[0] == channel
+    and is_numeric(previous[1])
+  if is_continued { value_of_digits(previous[1], 10) + 1 } else { 1 }
 }
 
 spec fn has_numbers(version: Version, numbers: Numbers) -> Bool {

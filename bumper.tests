@@ -4,8 +4,8 @@ fn entries_of(kinds: [Kind]) -> List<Entry> {
   kinds.map(kind => Entry { kind, summary: kind.name })
 }
 
-fn after(last: Str, kinds: [Kind]) -> Text {
-  next(Version.parse(last), entries_of(kinds)).version.text()
+fn after(last: Str, kinds: [Kind], channel: Str? = none) -> Text {
+  next(Version.parse(last), entries_of(kinds), channel).version.text()
 }
 
 test "the most serious entry raises its number, and zeroes the later ones" {
@@ -60,4 +60,57 @@ test "a number never wraps around" {
   expect after("1.{largest}.0", [:feature]) fails Refusal.number_too_large
   expect after("1.0.{largest}", [:fix]) fails Refusal.number_too_large
   expect after("1.{largest}.{largest}", [:breaking]) == "2.0.0"
+}
+
+test "a pre-release of a new version starts at 1" {
+  expect after("1.4.2", [:breaking], "rc") == "2.0.0-rc.1"
+  expect after("0.4.2", [:breaking], "alpha") == "0.5.0-alpha.1"
+  expect after("1.4.3-rc.7", [:feature], "rc") == "1.5.0-rc.1"
+  expect after("1.5.0-rc.7", [:breaking], "alpha") == "2.0.0-alpha.1"
+}
+
+test "internal changes can make a pre-release, but no changes can't" {
+  expect after("1.4.2", [:internal], "dev") == "1.4.3-dev.1"
+  expect after("2.0.0-rc.1", [:internal], "rc") == "2.0.0-rc.2"
+  expect after("2.0.0-rc.1", [], "rc") fails Refusal.no_entries
+}
+
+test "continuing a pre-release adds one to its counter" {
+  expect after("2.0.0-rc.9", [each(Kind.all)], "rc") == "2.0.0-rc.10"
+  expect after("2.0.0-rc.0", [:fix], "rc") == "2.0.0-rc.1"
+}
+
+test "switching channels restarts the counter" {
+  expect after("2.0.0-alpha.7", [:fix], "beta") == "2.0.0-beta.1"
+  expect after("2.0.0-beta.7", [:fix], "beta2") == "2.0.0-beta2.1"
+}
+
+test "a switch to a channel that sorts lower is refused" {
+  expect after("2.0.0-rc.2", [:fix], each("beta", "r", "RC")) fails Refusal.channel_goes_backward
+}
+
+test "pre-releases that other tools made are followed where that's possible" {
+  expect after("1.0.0-rc", [:fix], "rc") == "1.0.0-rc.1"
+  expect after("1.0.0-rc.3.linux", [:fix], "rc") == "1.0.0-rc.4"
+  expect after("1.0.0-9.3.7", [:fix], "1st") == "1.0.0-1st.1"
+  expect after(
+    each("1.0.0-rc.final", "1.0.0-rc1"),
+    [:fix],
+    "rc",
+  ) fails Refusal.channel_goes_backward
+}
+
+test "a counter never wraps around" {
+  expect after("1.0.0-rc.{largest - 1}", [:fix], "rc") == "1.0.0-rc.{largest}"
+  expect after("1.0.0-rc.{largest}", [:fix], "rc") fails Refusal.number_too_large
+  expect after("1.0.0-rc.{largest}0", [:fix], "rc") fails Refusal.number_too_large
+  expect after("1.0.0-beta.{largest}0", [:fix], "rc") == "1.0.0-rc.1"
+}
+
+test "a channel is one word" {
+  expect after(
+    "1.4.2",
+    [:fix],
+    each("", "7", "rc.1", "r c", "rc+1", "bêta"),
+  ) fails Refusal.bad_channel
 }

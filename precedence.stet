@@ -16,7 +16,7 @@ pub fn Version.precedes(self, other: Version) -> Bool {
 
 pub fn Version.is_pre_release(self) -> Bool { not @pre_release.is_empty() }
 
-fn Version.has_same_numbers(self, other: Version) -> Bool {
+pub fn Version.has_same_numbers(self, other: Version) -> Bool {
   (@major, @minor, @patch) == (other.major, other.minor, other.patch)
 }
 

@@ -136,7 +136,7 @@ spec fn suffix(mark: u8, identifiers: [[u8]]) -> [u8] {
   if identifiers.size == 0 { [] } else { [mark] + identifiers.join(".") }
 }
 
-spec fn fits_identifier_grammar(text: [u8]) -> Bool {
+pub spec fn fits_identifier_grammar(text: [u8]) -> Bool {
   text.size > 0 and every byte in text { byte is '0'..='9' | 'a'..='z' | 'A'..='Z' | '-' }
 }
 
