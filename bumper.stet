@@ -8,7 +8,7 @@ must terminate
 
 import ./changelog { decides, most_serious_kind }
 import ./version {
-  fits_identifier_grammar, identifiers_are_lower, is_digits, is_identifier, is_numeric,
+  fits_identifier_grammar, identifiers_are_lower, is_digits, is_identifier, is_numeric, parse_build,
 }
 
 pub type Version = version.Version
@@ -24,6 +24,7 @@ pub data Release { version: Version, decided_by: Entry, entry_index: Size }
 
 pub type Refusal =
   | bad_channel
+  | bad_build
   | no_entries
   | only_internal
   | number_too_large
@@ -34,6 +35,7 @@ Refusal is Shown {
     match self {
       :bad_channel =>
         "a channel must be one word of letters, digits or hyphens, and not just digits"
+      :bad_build => InvalidVersion.bad_build.text()
       :no_entries => "there are no changelog entries to release"
       :only_internal => "internal changes alone can only make a pre-release"
       :number_too_large => "the next version would need a number above {Int.max_value()}"
@@ -43,8 +45,9 @@ Refusal is Shown {
 }
 
 // Returns the release that follows `last`, given the changelog entries that are new since then.
-// With a channel, such as "rc", it's a pre-release.
-pub fn next(last: Version, entries: [Entry], channel: Str? = none) -> Release fails Refusal {
+// With a channel, such as "rc", it's a pre-release. `build` is its build metadata, without the +.
+pub fn next(last: Version, entries: [Entry], channel: Str? = none, build: Str? = none) -> Release
+    fails Refusal {
   spec due = due_numbers(last, most_serious_kind(entries))
 
   claim if succeeds { last.precedes(result.version) }
@@ -58,12 +61,23 @@ pub fn next(last: Version, entries: [Entry], channel: Str? = none) -> Release fa
   }
 
   claim if succeeds {
+    if build is some(dotted) {
+      result.version.build.join(".") == dotted and result.version.build.size > 0
+    } else {
+      result.version.build.is_empty()
+    }
+  }
+
+  claim if succeeds {
     decides(entries, result.entry_index) and result.decided_by == entries[result.entry_index]
   }
 
   // These are all the reasons for a refusal, in the order that they're reported.
   claim if channel is some(name) and (not fits_identifier_grammar(name) or is_numeric(name)) {
     fails :bad_channel
+  } else if build is some(dotted)
+      and any part in dotted.bytes.parts('.') { not fits_identifier_grammar(part) } {
+    fails :bad_build
   } else if entries.is_empty() {
     fails :no_entries
   } else if channel is none and every entry in entries { entry.kind == :internal } {
@@ -81,6 +95,11 @@ pub fn next(last: Version, entries: [Entry], channel: Str? = none) -> Release fa
   }
 
   if channel is some(name) and not is_channel(name) { fail :bad_channel }
+  metadata: List<BuildIdentifier> = if build is some(dotted) {
+    parse_build(dotted) else fail :bad_build
+  } else {
+    []
+  }
 
   entry_index = changelog.find_deciding(entries) else fail :no_entries
   decided_by = entries[entry_index]
@@ -94,9 +113,11 @@ pub fn next(last: Version, entries: [Entry], channel: Str? = none) -> Release fa
       first_counter
     }
 
+    // allow(slow-guard): a counter has at most 19 digits.
     version.pre_release = [name, "{counter}"]
   }
 
+  version.build = metadata
   Release { version, decided_by, entry_index }
 }
 

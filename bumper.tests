@@ -4,8 +4,8 @@ fn entries_of(kinds: [Kind]) -> List<Entry> {
   kinds.map(kind => Entry { kind, summary: kind.name })
 }
 
-fn after(last: Str, kinds: [Kind], channel: Str? = none) -> Text {
-  next(Version.parse(last), entries_of(kinds), channel).version.text()
+fn after(last: Str, kinds: [Kind], channel: Str? = none, build: Str? = none) -> Text {
+  next(Version.parse(last), entries_of(kinds), channel, build).version.text()
 }
 
 test "the most serious entry raises its number, and zeroes the later ones" {
@@ -113,4 +113,21 @@ test "a channel is one word" {
     [:fix],
     each("", "7", "rc.1", "r c", "rc+1", "bêta"),
   ) fails Refusal.bad_channel
+}
+
+test "the last version's build metadata is dropped" {
+  expect after("1.4.2+old.7", [:fix]) == "1.4.3"
+  expect after("2.0.0-rc.1+old.7", [:fix]) == "2.0.0"
+  expect after("2.0.0-rc.1+old.7", [:fix], "rc") == "2.0.0-rc.2"
+}
+
+test "build metadata that's asked for is attached" {
+  expect after("1.4.2+old.7", [:fix], build: "linux-arm.007") == "1.4.3+linux-arm.007"
+  expect after("1.4.2", [:fix], "rc", "sha.5114f85") == "1.4.3-rc.1+sha.5114f85"
+}
+
+expect after("1.4.2", [:internal], build: "7") fails Refusal.only_internal
+
+test "malformed build metadata is refused" {
+  expect after("1.4.2", [:fix], build: each("", "+a", "a.", "a..b", "a/b")) fails Refusal.bad_build
 }
