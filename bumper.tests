@@ -131,3 +131,61 @@ expect after("1.4.2", [:internal], build: "7") fails Refusal.only_internal
 test "malformed build metadata is refused" {
   expect after("1.4.2", [:fix], build: each("", "+a", "a.", "a..b", "a/b")) fails Refusal.bad_build
 }
+
+// A few channels, so that a history often continues one.
+type Channel = alpha | beta | rc
+type Attempt { kinds: List<Kind>, channel: Channel?, has_build: Bool }
+
+// The model knows nothing of pre-release numbers. It raises the last stable version by everything
+// that has changed since, as a person would, and counts the pre-releases that it has seen.
+test "a whole history of releases matches a simple model" (
+  is_below_one: Bool,
+  attempts: List<Attempt>,
+) {
+  var stable = if is_below_one { (0, 4, 2) } else { (1, 4, 2) }
+  var last = "{stable.0}.{stable.1}.{stable.2}"
+  var unreleased = List<Kind>(), published = List<((Int, Int, Int), Channel)>()
+
+  for attempt in attempts {
+    changes = unreleased + attempt.kinds
+    numbers = if changes.has(:breaking) and stable.0 > 0 {
+      (stable.0 + 1, 0, 0)
+    } else if changes.has(:breaking) or changes.has(:feature) {
+      (stable.0, stable.1 + 1, 0)
+    } else {
+      (stable.0, stable.1, stable.2 + 1)
+    }
+
+    var expected = "{numbers.0}.{numbers.1}.{numbers.2}", refusal: Refusal? = none
+    if attempt.kinds.is_empty() {
+      refusal = :no_entries
+    } else if attempt.channel is some(channel) {
+      if published.any(seen => seen.0 == numbers and Int(seen.1) > Int(channel)) {
+        refusal = :channel_goes_backward
+      }
+
+      expected += "-{channel.name}.{published.count(seen => seen == (numbers, channel)) + 1}"
+    } else if attempt.kinds.all(kind => kind == :internal) {
+      refusal = :only_internal
+    }
+
+    build: Str? = if attempt.has_build { "ci.7" } else { none }
+    if attempt.has_build { expected += "+ci.7" }
+
+    previous = Version.parse(last)
+    release = next(previous, entries_of(attempt.kinds), attempt.channel?.name, build) catch actual {
+      expect actual == refusal
+      continue
+    }
+
+    last = release.version.text()
+    expect refusal is none and last == expected
+    if attempt.channel is some(channel) {
+      published.push((numbers, channel))
+      unreleased = changes
+    } else {
+      stable = numbers
+      unreleased = []
+    }
+  }
+}

@@ -1,0 +1,69 @@
+// The harm that a wrong version would do downstream, and proofs that it never happens. These are
+// worded without the rules that `next` follows. The package's users can't import this file.
+import ./bumper { BuildIdentifier, Entry, Version, next }
+
+// Whether a dependency on ^installed, such as ^1.4.2 or ^0.4.2, covers the other version's numbers.
+spec fn is_compatible(installed: Version, other: Version) -> Bool {
+  installed.major == other.major and (installed.major > 0 or installed.minor == other.minor)
+}
+
+spec fn is_stable_up_to(version: Version, last: Version) -> Bool {
+  version.pre_release.is_empty() and not last.precedes(version)
+}
+
+// Nobody on an earlier stable version gets a breaking change by a routine upgrade, either from the
+// release that has it or from any later one.
+pub proof fn breaking_change_is_never_compatible(
+  last: Version,
+  entries: [Entry],
+  channel: Str?,
+  build: Str?,
+  installed: Version,
+  later: Version,
+) {
+  require is_stable_up_to(installed, last), any entry in entries { entry.kind == :breaking }
+  claim if next(last, entries, channel, build) returns release
+      and not later.precedes(release.version) {
+    not is_compatible(installed, later)
+  }
+}
+
+// Nobody who only takes patches gets a feature.
+pub proof fn feature_is_never_a_patch(
+  last: Version,
+  entries: [Entry],
+  channel: Str?,
+  build: Str?,
+  installed: Version,
+) {
+  require is_stable_up_to(installed, last), any entry in entries { entry.kind == :feature }
+  claim if next(last, entries, channel, build) returns release {
+    release.version.major != installed.major or release.version.minor != installed.minor
+  }
+}
+
+// Nobody misses a fix because it was numbered as something bigger.
+pub proof fn fix_is_always_a_patch(last: Version, entries: [Entry], channel: Str?, build: Str?) {
+  require every entry in entries { entry.kind is :fix | :internal }
+  claim if next(last, entries, channel, build) returns release {
+    release.version.major == last.major and release.version.minor == last.minor
+  }
+}
+
+// No changelog makes a project promise that it's stable.
+pub proof fn major_zero_is_never_left(last: Version, entries: [Entry], channel: Str?, build: Str?) {
+  require last.major == 0
+  claim if next(last, entries, channel, build) returns release { release.version.major == 0 }
+}
+
+// The last version's build metadata can't reach any part of the answer.
+pub proof fn last_build_has_no_effect(
+  last: Version,
+  other_build: List<BuildIdentifier>,
+  entries: [Entry],
+  channel: Str?,
+) {
+  claim if next(last, entries, channel) returns release {
+    next(Version { ..last, build: other_build }, entries, channel) == release
+  }
+}
