@@ -13,3 +13,12 @@
 5. Internal changes alone never make a release, unless I ask for a pre-release.
 6. Continuing a pre-release adds one to its counter, and switching channels starts it again.
 7. The entry that's named as the reason is one of mine, and none of the others is more serious.
+
+## Other rules
+- Parsing is strict, so a tag's leading `v` and any whitespace have to be removed first.
+- A version's three numbers can be up to 2^63 - 1. A number inside a pre-release can be of any length, and is compared by value.
+- Channel names are case-sensitive, so `RC` and `rc` are different channels.
+- A pre-release that another tool made is continued by its first two identifiers. On the channel `rc`, 1.0.0-rc is followed by 1.0.0-rc.1, and 1.0.0-rc.3.linux by 1.0.0-rc.4. After 1.0.0-rc.final or 1.0.0-rc1 that channel is refused, since rc.1 is lower.
+- Below 1.0.0, a breaking change is named as the deciding entry ahead of a feature, though both give the same version.
+- Empty build metadata or an empty channel is refused, and isn't taken to mean none.
+- If several refusals apply, the first in README.md's table is the one that's reported.
