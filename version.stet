@@ -56,14 +56,10 @@ pub fn is_pre_release_identifier(text: Str) -> Bool {
 pub fn Version.parse(text: Str) -> Version fails InvalidVersion {
   claim if succeeds { spelling(result) == text }
 
-  proof cut_is(text, '+')
-  proof cut_is(text.cut('+').0, '-')
-
   // Build metadata is cut off first, since it may have hyphens.
   (release, build) = text.cut('+')
   (numbers, pre_release) = release.cut('-')
   [major, minor, patch] = numbers.split('.').list() else fail :not_three_numbers
-  proof parts_rejoin(numbers, numbers.bytes.parts('.'), ".")
   prove numbers == major + "." + minor + "." + patch
 
   Version {
@@ -103,9 +99,7 @@ pub fn parse_build(text: Str) -> List<BuildIdentifier>? {
   claim (result is not none)
     == every part in text.bytes.parts('.') { fits_identifier_grammar(part) }
   claim if result is some(found) { found == text.bytes.parts('.') }
-  claim if result is some(found) { found.size > 0 and found.join(".") == text } by {
-    parts_rejoin(text, text.bytes.parts('.'), ".")
-  }
+  claim if result is some(found) { found.size > 0 and found.join(".") == text }
 
   var identifiers = List<BuildIdentifier>()
   for part in text.split('.') { identifiers.push(try BuildIdentifier.of(part)) }

@@ -61,6 +61,7 @@ proof fn numerals_sort_by_size_then_text(a: [u8], b: [u8]) {
   claim (value_of_digits(a, 10) < value_of_digits(b, 10))
     == if a.size == b.size { a.less(b) } else { a.size < b.size }
 
+  // With no leading zeros, each numeral is the way that its own value prints.
   one_decimal(a)
   one_decimal(b)
   decimals_sort_by_size_then_text(value_of_digits(a, 10), value_of_digits(b, 10))
@@ -75,17 +76,5 @@ proof fn decimals_sort_by_size_then_text(low: Int, high: Int) {
     decimal(low).less(decimal(high))
   }
 
-  if 10 <= low < high {
-    decimals_sort_by_size_then_text(low / 10, high / 10)
-    spec last = decimal(low).size - 1
-    if decimal(low).size == decimal(high).size {
-      prove decimal(low)[..last] == decimal(low / 10)
-        and decimal(high)[..last] == decimal(high / 10)
-      if low / 10 == high / 10 {
-        less_past(decimal(low), decimal(high), last)
-      } else {
-        less_before(decimal(low), decimal(high), last)
-      }
-    }
-  }
+  if 10 <= low < high { decimals_sort_by_size_then_text(low / 10, high / 10) }
 }

@@ -38,18 +38,11 @@ proof fn spelling_cuts_apart(version: Version) {
   }
 
   joined_has_no_plus(version.pre_release)
-  prove not numbers.has('-') and not numbers.has('+')
-  prove not release.has('+')
-  cut_join(release, '+', version.build.join("."))
-  cut_join(numbers, '-', version.pre_release.join("."))
 }
 
 proof fn numbers_split_apart(version: Version) {
   claim numbers_spelling(version).parts('.')
     == [decimal(version.major), decimal(version.minor), decimal(version.patch)]
-
-  parts_join(decimal(version.major), '.', decimal(version.minor))
-  parts_join(decimal(version.major) + ['.'] + decimal(version.minor), '.', decimal(version.patch))
 }
 
 proof fn identifiers_split_apart(identifiers: [[u8]]) {
@@ -59,7 +52,6 @@ proof fn identifiers_split_apart(identifiers: [[u8]]) {
   claim identifiers.join(".").parts('.') == identifiers
 
   spec others = identifiers[..identifiers.size - 1]
-  parts_join(others.join("."), '.', identifiers[identifiers.size - 1])
   if others.size > 0 { identifiers_split_apart(others) }
 }
 
