@@ -132,6 +132,19 @@ test "malformed build metadata is refused" {
   expect after("1.4.2", [:fix], build: each("", "+a", "a.", "a..b", "a/b")) fails Refusal.bad_build
 }
 
+// A build log shows these. The match has no `else`, so a new refusal has to be added here.
+test "each refusal has a message that says what was wrong" {
+  refusal = each(Refusal.all)
+  expect "{refusal}" == match refusal {
+    :bad_channel => "a channel must be one word of letters, digits or hyphens, and not just digits"
+    :bad_build => "build metadata must be letters, digits or hyphens with dots between them"
+    :no_entries => "there are no changelog entries to release"
+    :only_internal => "internal changes alone can only make a pre-release"
+    :number_too_large => "the next version would need a number above 9223372036854775807"
+    :channel_goes_backward => "starting that channel would give a version below the last one"
+  }
+}
+
 // A few channels, so that a history often continues one.
 type Channel = alpha | beta | rc
 type Attempt { kinds: List<Kind>, channel: Channel?, has_build: Bool }

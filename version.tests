@@ -55,6 +55,18 @@ test "malformed build metadata is refused" {
   expect Version.parse("1.2.3+{each("", "a.", "a..b", "a+b", "a b", "é")}") fails :bad_build
 }
 
+// A build log shows these. The match has no `else`, so a new fault has to be added here.
+test "each fault has a message that says what was wrong" {
+  fault = each(InvalidVersion.all)
+  expect "{fault}" == match fault {
+    :not_three_numbers => "a version needs three numbers, as in 1.4.2"
+    :bad_number => "a version's numbers must be digits, with no leading zero"
+    :number_too_large => "a version's numbers can't be more than 9223372036854775807"
+    :bad_pre_release => "a pre-release must be words or numbers with dots between them, as in rc.1"
+    :bad_build => "build metadata must be letters, digits or hyphens with dots between them"
+  }
+}
+
 test "any version reads back from its text" (version: Version) {
   expect Version.parse(version.text()) == version
 }
