@@ -18,6 +18,7 @@
 - Parsing is strict, so a tag's leading `v` and any whitespace have to be removed first.
 - A version's three numbers can be up to 2^63 - 1. A number inside a pre-release can be of any length, and is compared by value.
 - Channel names are case-sensitive, so `RC` and `rc` are different channels.
+- A kind's name has to match exactly, so `Fix` and `feat` aren't kinds.
 - A pre-release that another tool made is continued by its first two identifiers. On the channel `rc`, 1.0.0-rc is followed by 1.0.0-rc.1, and 1.0.0-rc.3.linux by 1.0.0-rc.4. After 1.0.0-rc.final or 1.0.0-rc1 that channel is refused, since rc.1 is lower.
 - Below 1.0.0, a breaking change is named as the deciding entry ahead of a feature, though both give the same version.
 - Empty build metadata or an empty channel is refused, and isn't taken to mean none.
