@@ -56,13 +56,27 @@ To make a pre-release final when nothing new has changed, pass all the entries s
 | `number_too_large` | A number or the counter would pass 2^63 - 1. |
 | `channel_goes_backward` | The new pre-release would be lower than the last, as with `beta` after 1.5.0-rc.1. Channels sort in ASCII order. |
 
+## Why a text isn't a version
+The build metadata is whatever follows the first `+`, and the pre-release is whatever follows the first `-` before that. The rest is split at its dots, to give the numbers.
+
+| `InvalidVersion` | When | Example |
+|-|-|-|
+| `not_three_numbers` | There are more or fewer than three numbers. | `1.4-rc.1` |
+| `bad_number` | A number is empty, isn't all ASCII digits or has a leading zero. | `v1.4.2` |
+| `number_too_large` | A number is above 2^63 - 1. | `1.4.9223372036854775808` |
+| `bad_pre_release` | The pre-release isn't ASCII letters, digits and hyphens, with single dots between them, or a number in it has a leading zero. | `1.4.2-rc.01` |
+| `bad_build` | The build metadata isn't ASCII letters, digits and hyphens, with single dots between them. | `1.4.2+ci..88` |
+
+If a text has several faults, `not_three_numbers` comes first. Otherwise the leftmost faulty part is reported, in the order major, minor, patch, pre-release and build metadata. A number that's both malformed and too large is a `bad_number`.
+
 ## What's proved
 These hold for every input:
 - The next version is greater than the last. Its numbers, its counter and the deciding entry follow the rules above, and it's refused in just the cases that are listed.
 - `precedes` is the standard's precedence. It's transitive and ignores build metadata, and of two versions that differ in anything else, exactly one comes first.
 - Any version parses back from its text. Any text that parses is printed back unchanged.
+- A text fails to parse in just the cases that are listed, and gets the `InvalidVersion` that's described above.
 - The next version has exactly the build metadata that was asked for, and none otherwise.
 - After a breaking change, neither that release nor a later one has the major number of an earlier stable version (or below 1.0.0, its major and minor numbers). A feature is never a patch of one, and a major number of 0 stays 0.
 - No call panics or runs forever, short of running out of memory.
 
-These are only tested: which `InvalidVersion` a malformed text gets, and that a whole history of pre-releases and releases ends where a simple model says that it should. If you build a `Version` from its fields and not by parsing, a negative number or a malformed identifier is a mistake in your code, which panics if the compiler doesn't catch it.
+These are only tested: the wording of the messages, `Kind.from_name`, and that a whole history of pre-releases and releases ends where a simple model says that it should. If you build a `Version` from its fields and not by parsing, a negative number or a malformed identifier is a mistake in your code, which panics if the compiler doesn't catch it.

@@ -52,9 +52,11 @@ pub fn is_pre_release_identifier(text: Str) -> Bool {
   is_identifier(text) and (is_number(text) or not is_digits(text))
 }
 
-// Reads text such as "1.4.2" or "2.0.0-rc.1+sha.5114f85".
+// Reads text such as "1.4.2" or "2.0.0-rc.1+sha.5114f85". If the text has three numbers and several
+// faults, the leftmost part that has one is reported.
 pub fn Version.parse(text: Str) -> Version fails InvalidVersion {
   claim if succeeds { spelling(result) == text }
+  claim if first_fault(text) is some(fault) { fails fault } else { succeeds }
 
   // Build metadata is cut off first, since it may have hyphens.
   (release, build) = text.cut('+')
@@ -77,6 +79,7 @@ pub fn Version.parse(text: Str) -> Version fails InvalidVersion {
 
 fn parse_number(text: Str) -> Number fails InvalidVersion {
   claim if succeeds { decimal(result) == text } by { one_decimal(text) }
+  claim if number_fault(text) is some(fault) { fails fault } else { succeeds }
 
   if not is_number(text) { fail :bad_number }
   text.bytes.parse_digits(10) else fail :number_too_large
@@ -128,6 +131,33 @@ spec fn numbers_spelling(version: Version) -> [u8] {
 
 spec fn suffix(mark: u8, identifiers: [[u8]]) -> [u8] {
   if identifiers.size == 0 { [] } else { [mark] + identifiers.join(".") }
+}
+
+// All the reasons that a text isn't a version, in the order that they're reported.
+spec fn first_fault(text: [u8]) -> InvalidVersion? {
+  (release, build) = text.cut('+')
+  (core, pre_release) = release.cut('-')
+  numbers = core.parts('.')
+  if numbers.size != 3 { return :not_three_numbers }
+  if number_fault(numbers[0]) is some(fault) { return fault }
+  if number_fault(numbers[1]) is some(fault) { return fault }
+  if number_fault(numbers[2]) is some(fault) { return fault }
+  if pre_release is some(dotted)
+      and any part in dotted.parts('.') { not fits_pre_release_grammar(part) } {
+    return :bad_pre_release
+  }
+
+  if build is some(dotted) and any part in dotted.parts('.') { not fits_identifier_grammar(part) } {
+    return :bad_build
+  }
+
+  none
+}
+
+spec fn number_fault(text: [u8]) -> InvalidVersion? {
+  if text.size == 0 or not is_numeric(text) { return :bad_number }
+  if text.size > 1 and text[0] == '0' { return :bad_number }
+  if value_of_digits(text, 10) > Int.max_value() { :number_too_large } else { none }
 }
 
 pub spec fn fits_identifier_grammar(text: [u8]) -> Bool {

@@ -55,6 +55,22 @@ test "malformed build metadata is refused" {
   expect Version.parse("1.2.3+{each("", "a.", "a..b", "a+b", "a b", "é")}") fails :bad_build
 }
 
+test "of several faults, a wrong count of numbers is reported, or else the leftmost" {
+  too_large = "9223372036854775808"
+  expect Version.parse(each("v1.2-+", "01.{too_large}.3.4-+")) fails :not_three_numbers
+  expect Version.parse(each("01.{too_large}.3-+", "1.x.{too_large}-+", "1.2.-+")) fails :bad_number
+  expect Version.parse("{too_large}.02.3-+") fails :number_too_large
+  expect Version.parse("1.{too_large}.x-+") fails :number_too_large
+  expect Version.parse("1.2.{too_large}-+") fails :number_too_large
+  expect Version.parse("1.2.3-rc.01+a..b") fails :bad_pre_release
+}
+
+test "a number that's both malformed and too large is reported as malformed" {
+  expect Version.parse(
+    each("09223372036854775808.0.0", "9223372036854775808x.0.0")
+  ) fails :bad_number
+}
+
 // A build log shows these. The match has no `else`, so a new fault has to be added here.
 test "each fault has a message that says what was wrong" {
   fault = each(InvalidVersion.all)
