@@ -11,6 +11,13 @@ PACKAGE = Path(__file__).resolve().parent.parent
 README = (PACKAGE / "README.md").read_text()
 
 
+def readme_table(first_heading):
+    """Returns the rows of one of README.md's tables, as lists of cells without backticks."""
+    pattern = rf"^\| `?{first_heading}`? \|.*\n.*\n((?:\|.*\n)+)"
+    [rows] = re.findall(pattern, README, re.M)
+    return [[cell.strip(" `") for cell in row.split("|")[1:-1]] for row in rows.splitlines()]
+
+
 class AsAUser(unittest.TestCase):
     def setUp(self):
         folder = tempfile.TemporaryDirectory()
@@ -42,6 +49,49 @@ class AsAUser(unittest.TestCase):
         promised = re.findall(r"Console\.print\(.*\)  // (.*)", example)
         self.assertTrue(promised)
         self.assert_prints(example, promised)
+
+    def test_each_row_of_the_readme_gives_its_next_version(self):
+        calls, versions = "", []
+        for last, kinds, channel, version, _ in readme_table("Last"):
+            channel_argument = f'"{channel}"' if channel else "none"
+            for kind in re.split(", | or ", kinds):
+                calls += f'  show("{last}", "{kind}", {channel_argument})\n'
+                versions.append(version)
+
+        self.assert_prints("""\
+import tools/bumper { Entry, Kind, Version }
+
+fn show(last: Str, word: Str, channel: Str?) {
+  kind = Kind.from_name(word) else panic("the README names a kind that doesn't exist")
+  release = bumper.next(Version.parse(last), [Entry { kind, summary: "" }], channel)
+  Console.print("{release.version}")
+}
+
+fn main() {
+""" + calls + "}\n", versions)
+
+    def test_each_malformed_version_in_the_readme_gets_its_fault(self):
+        rows = readme_table("InvalidVersion")
+        calls = "".join(f'  show("{example}")\n' for _, _, example in rows)
+        self.assert_prints("""\
+import tools/bumper { Version }
+
+fn show(text: Str) {
+  _ = Version.parse(text) catch fault { Console.print(fault.name) }
+}
+
+fn main() {
+""" + calls + "}\n", [fault for fault, _, _ in rows])
+
+    def test_the_readme_lists_every_refusal_and_fault(self):
+        self.assert_prints("""\
+import tools/bumper { InvalidVersion, Refusal }
+
+fn main() {
+  for refusal in Refusal.all { Console.print(refusal.name) }
+  for fault in InvalidVersion.all { Console.print(fault.name) }
+}
+""", [row[0] for row in readme_table("Refusal") + readme_table("InvalidVersion")])
 
     def test_an_uncaught_refusal_stops_the_build_with_its_message(self):
         ran = self.run_program("""\
