@@ -111,6 +111,50 @@ fn main() { _ = Version.parse("1.4") }
         self.assertEqual(ran.returncode, 1)
         self.assertIn("error: a version needs three numbers, as in 1.4.2", ran.stderr.splitlines())
 
+    def test_a_malformed_version_cannot_be_made_from_its_fields(self):
+        # Every proof takes this for granted. The compiler can't tell that `zero` is 0.
+        for mistake in [
+            "version = Version { major: zero - 1, minor: 0, patch: 0 }",
+            'version = Version { ..version, pre_release: ["0{zero}"] }',
+            'version.pre_release[0].add(".{zero}")',
+            'version.build.push("ci+{zero}")',
+        ]:
+            with self.subTest(mistake):
+                ran = self.run_program("""\
+import tools/bumper { Version }
+
+fn main() {
+  zero = Env.args().size
+  var version = Version.parse("1.4.2-rc.1")
+  Console.print("{version}")
+  """ + mistake + """
+  Console.print("{version}")
+}
+""")
+                self.assertEqual((ran.returncode, ran.stdout), (101, "1.4.2-rc.1\n"), ran.stderr)
+                self.assertIn("doesn't meet its type's `where` clause", ran.stderr)
+
+    def test_a_million_entries_and_identifiers_are_handled(self):
+        # The proofs don't limit time. Work that grew with the square of these sizes would time out.
+        self.assert_prints("""\
+import tools/bumper { Entry, Version }
+
+fn main() {
+  size = 1_000_000
+  dotted = "x.".repeat(size) + "9".repeat(size)
+  text = "1.5.0-rc.7.{dotted}+{dotted}"
+  last = Version.parse(text)
+  Console.print("prints back: {last.text() == text}")
+  Console.print("is lower: {last.precedes(Version.parse("1.5.0-rc.7.{dotted}0"))}")
+
+  var entries = List.filled(size, Entry { kind: :fix, summary: "Handle empty files" })
+  entries.push(Entry { kind: :feature, summary: "Add --json" })
+  release = bumper.next(last, entries, channel: "rc", build: dotted)
+  Console.print("is next: {release.version.text() == "1.5.0-rc.8+{dotted}"}")
+  Console.print("decided by: {release.entry_index}")
+}
+""", ["prints back: true", "is lower: true", "is next: true", "decided by: 1000000"])
+
 
 if __name__ == "__main__":
     unittest.main()
