@@ -28,17 +28,20 @@ pub proof fn breaking_change_is_never_compatible(
   }
 }
 
-// Nobody who only takes patches gets a feature.
+// Nobody who only takes patches gets a feature, either from the release that has it or from any
+// later one.
 pub proof fn feature_is_never_a_patch(
   last: Version,
   entries: [Entry],
   channel: Str?,
   build: Str?,
   installed: Version,
+  later: Version,
 ) {
   require is_stable_up_to(installed, last), any entry in entries { entry.kind == :feature }
-  claim if next(last, entries, channel, build) returns release {
-    release.version.major != installed.major or release.version.minor != installed.minor
+  claim if next(last, entries, channel, build) returns release
+      and not later.precedes(release.version) {
+    later.major != installed.major or later.minor != installed.minor
   }
 }
 
@@ -56,14 +59,20 @@ pub proof fn major_zero_is_never_left(last: Version, entries: [Entry], channel: 
   claim if next(last, entries, channel, build) returns release { release.version.major == 0 }
 }
 
-// The last version's build metadata can't reach any part of the answer.
+// The last version's build metadata can't reach any part of the answer, or decide a refusal.
 pub proof fn last_build_has_no_effect(
   last: Version,
   other_build: List<BuildIdentifier>,
   entries: [Entry],
   channel: Str?,
+  build: Str?,
 ) {
-  claim if next(last, entries, channel) returns release {
-    next(Version { ..last, build: other_build }, entries, channel) == release
+  spec rebuilt = Version { ..last, build: other_build }
+  claim if next(last, entries, channel, build) returns release {
+    next(rebuilt, entries, channel, build) == release
+  }
+
+  claim if next(last, entries, channel, build) fails refusal {
+    next(rebuilt, entries, channel, build) fails refusal
   }
 }
