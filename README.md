@@ -77,6 +77,7 @@ These hold for every input:
 - A text fails to parse in just the cases that are listed, and gets the `InvalidVersion` that's described above.
 - The next version has exactly the build metadata that was asked for, and none otherwise.
 - After a breaking change, neither that release nor a later one has the major number of an earlier stable version (or below 1.0.0, its major and minor numbers). A feature is never a patch of one, and a major number of 0 stays 0.
+- Pre-releases never change the final version. However many are made or refused on the way, passing all of their entries gives the release that those entries would have given without them. A pre-release's own entries make it final under the same numbers, unless they're all internal.
 - No call panics or runs forever, short of running out of memory.
 
 These are only tested: the wording of the messages, `Kind.from_name`, and that a whole history of pre-releases and releases ends where a simple model says that it should. If you build a `Version` from its fields and not by parsing, a negative number or a malformed identifier is a mistake in your code, which panics if the compiler doesn't catch it.

@@ -1,6 +1,6 @@
 // The harm that a wrong version would do downstream, and proofs that it never happens. These are
 // worded without the rules that `next` follows. The package's users can't import this file.
-import ./bumper { BuildIdentifier, Entry, Version, next }
+import ./bumper { BuildIdentifier, Entry, Refusal, Release, Version, next }
 
 // Whether a dependency on ^installed, such as ^1.4.2 or ^0.4.2, covers the other version's numbers.
 spec fn is_compatible(installed: Version, other: Version) -> Bool {
@@ -75,4 +75,48 @@ pub proof fn last_build_has_no_effect(
   claim if next(last, entries, channel, build) fails refusal {
     next(rebuilt, entries, channel, build) fails refusal
   }
+}
+
+// What was tried as a pre-release can be released under the same numbers.
+pub proof fn pre_release_can_be_made_final(
+  last: Version,
+  entries: [Entry],
+  channel: Str,
+  build: Str?,
+) {
+  require any entry in entries { entry.kind != :internal }
+  claim if next(last, entries, channel, build) returns candidate {
+    next(candidate.version, entries, none, build) returns release
+      and release.version == Version { ..candidate.version, pre_release: [] }
+  }
+}
+
+pub data Attempt { entries: List<Entry>, channel: Text, build: Text? }
+
+// However many pre-releases are made or refused on the way, a final release that's given all of
+// their entries is the one that would have been made without them. So no change is counted twice,
+// and no version is skipped.
+pub fn release_after_pre_releases(
+  start: Version,
+  attempts: [Attempt],
+  all_entries: [Entry],
+  build: Str?,
+) -> Release fails Refusal {
+  require every attempt in attempts {
+    every entry in attempt.entries { all_entries.has(entry) }
+  }
+
+  claim if next(start, all_entries, none, build) returns direct { succeeds and result == direct }
+
+  var last = start
+  for attempt in attempts {
+    invariant if next(start, all_entries, none, build) returns direct {
+      next(last, all_entries, none, build) == direct
+    }
+
+    pre_release = next(last, attempt.entries, attempt.channel, attempt.build) catch _ { continue }
+    last = pre_release.version
+  }
+
+  next(last, all_entries, none, build)
 }
