@@ -75,9 +75,21 @@ These hold for every input:
 - `precedes` is the standard's precedence. It's transitive and ignores build metadata, and of two versions that differ in anything else, exactly one comes first.
 - Any version parses back from its text. Any text that parses is printed back unchanged.
 - A text fails to parse in just the cases that are listed, and gets the `InvalidVersion` that's described above.
-- The next version has exactly the build metadata that was asked for, and none otherwise.
-- After a breaking change, neither that release nor a later one has the major number of an earlier stable version (or below 1.0.0, its major and minor numbers). A feature is never a patch of one, and a major number of 0 stays 0.
-- Pre-releases never change the final version. However many are made or refused on the way, passing all of their entries gives the release that those entries would have given without them. A pre-release's own entries make it final under the same numbers, unless they're all internal.
+- The next version has exactly the build metadata that was asked for, and none otherwise. The last version's metadata has no effect on the answer, or on a refusal.
+- After a breaking change, neither that release nor a later one has the major number of an earlier stable version (or below 1.0.0, its major and minor numbers). After a feature, none of them is a patch of such a version. Fixes and internal changes never raise the major or minor number, and a major number of 0 stays 0.
+- However many pre-releases are made or refused on the way, a final release that's given all of their entries is the one that would have been made without them. A pre-release's own entries make it final under the same numbers, unless they're all internal.
 - No call panics or runs forever, short of running out of memory.
 
-These are only tested: the wording of the messages, `Kind.from_name`, and that a whole history of pre-releases and releases ends where a simple model says that it should. If you build a `Version` from its fields and not by parsing, a negative number or a malformed identifier is a mistake in your code, which panics if the compiler doesn't catch it.
+The proofs stop at these points:
+- They protect someone on a stable version. Someone on 2.0.0-rc.1 can get a breaking change in 2.0.0-rc.2 or 2.0.0.
+- They take your word that `last` is the latest release, and that each entry has the right kind.
+- They assume that Stet's standard library does what it claims, and they don't limit time or memory.
+
+These are only tested:
+- The wording of each `Refusal` and `InvalidVersion`, and that an uncaught one reaches the build's log.
+- The words that `Kind.from_name` reads.
+- That each step in a history of pre-releases and releases gets the version that a simple model gives.
+- That this page's example and the versions in its tables give what's shown, in a project that has added the package.
+- That a million entries, and a version with a million identifiers, are handled without a timeout.
+
+One rule is checked at run time. If you build or edit a `Version` by its fields and not by parsing, a negative number or a malformed identifier is a mistake in your code, which panics if the compiler doesn't catch it.
