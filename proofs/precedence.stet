@@ -63,7 +63,7 @@ proof fn numerals_sort_by_size_then_text(a: [u8], b: [u8]) {
 
   // With no leading zeros, each numeral is the way that its own value prints.
   one_decimal(a)
-  one_decimal(b)
+  one_decimal(b)  // The prover can do without this, but the argument rests on both numerals.
   decimals_sort_by_size_then_text(value_of_digits(a, 10), value_of_digits(b, 10))
   decimals_sort_by_size_then_text(value_of_digits(b, 10), value_of_digits(a, 10))
 }
