@@ -145,6 +145,11 @@ test "each refusal has a message that says what was wrong" {
   }
 }
 
+test "a letter outside ASCII in a channel or in build metadata is explained" {
+  expect after("1.4.2", [:fix], "bêta") fails refusal and "{refusal}".contains("ASCII")
+  expect after("1.4.2", [:fix], build: "zürich") fails refusal and "{refusal}".contains("ASCII")
+}
+
 // A few channels, so that a history often continues one.
 type Channel = alpha | beta | rc
 type Attempt { kinds: List<Kind>, channel: Channel?, has_build: Bool }

@@ -83,6 +83,17 @@ test "each fault has a message that says what was wrong" {
   }
 }
 
+test "a padded counter, or a letter or digit outside ASCII, is explained" {
+  (text, explanation) = each(
+    ("1.4.2-rc.01", "leading zero"),
+    ("1.4.2-bêta.1", "ASCII"),
+    ("1.4.2+zürich", "ASCII"),
+    ("1.4.２", "ASCII"),
+  )
+
+  expect Version.parse(text) fails fault and "{fault}".contains(explanation)
+}
+
 test "any version reads back from its text" (version: Version) {
   expect Version.parse(version.text()) == version
 }
