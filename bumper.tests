@@ -150,6 +150,56 @@ test "a letter outside ASCII in a channel or in build metadata is explained" {
   expect after("1.4.2", [:fix], build: "zürich") fails refusal and "{refusal}".contains("ASCII")
 }
 
+// Each place where a user writes part of a version, and each way to misspell that part.
+type Field = patch | pre_release | old_build | channel | new_build
+type Misspelling = stray_character | leading_zero | doubled_dot
+type StrayCharacter = Char where it is not '0'..='9' | 'a'..='z' | 'A'..='Z' | '-' | '.' | '+'
+
+// What a message has to say for the user to mend it, or none if that spelling is allowed there.
+table broken_rule(field: Field, misspelling: Misspelling) -> Str? {
+  :patch                 | :stray_character => "ASCII digits"
+  _                      | :stray_character => "ASCII letters, digits or hyphens"
+  :patch or :pre_release | :leading_zero    => "no leading zero"
+  :channel               | :leading_zero    => "not just digits"
+  _                      | :leading_zero    => none
+  :patch                 | :doubled_dot     => "three numbers"
+  :channel               | :doubled_dot     => "one word"
+  _                      | :doubled_dot     => "single dots"
+}
+
+fn complaint_about(field: Field, part: Str) -> Text? {
+  _ = match field {
+    :patch => after("1.4.{part}", [:fix])
+    :pre_release => after("1.4.2-rc.{part}", [:fix])
+    :old_build => after("1.4.2+{part}", [:fix])
+    :channel => after("1.4.2", [:fix], channel: part)
+    :new_build => after("1.4.2", [:fix], build: part)
+  } catch failure {
+    return "{failure}"
+  }
+
+  none
+}
+
+test "a message names the rule that the input broke" (number: u32, stray: StrayCharacter) {
+  for misspelling in Misspelling.all {
+    part = match misspelling {
+      :stray_character => "{number}{stray}"
+      :leading_zero => "0{number}"
+      :doubled_dot => "{number}..{number}"
+    }
+
+    for field in Field.all {
+      complaint = complaint_about(field, part)
+      if broken_rule(field, misspelling) is some(rule) {
+        expect complaint is some(message) and message.contains(rule)
+      } else {
+        expect complaint is none
+      }
+    }
+  }
+}
+
 // A few channels, so that a history often continues one.
 type Channel = alpha | beta | rc
 type Attempt { kinds: List<Kind>, channel: Channel?, has_build: Bool }
