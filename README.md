@@ -86,7 +86,7 @@ The proofs stop at these points:
 - They assume that Stet's standard library does what it claims, and they don't limit time or memory.
 
 These are only tested:
-- The wording of each `Refusal` and `InvalidVersion`, and that an uncaught one reaches the build's log.
+- The wording of each `Refusal` and `InvalidVersion`, that a misspelled part's message names the rule that it broke, and that an uncaught one reaches the build's log.
 - The words that `Kind.from_name` reads.
 - That each step in a history of pre-releases and releases gets the version that a simple model gives.
 - That this page's example and the versions in its tables give what's shown, in a project that has added the package.

@@ -34,7 +34,7 @@ Refusal is Shown {
   fn text(self) -> Text {
     match self {
       :bad_channel =>
-        "a channel must be one word of letters, digits or hyphens, and not just digits"
+        "a channel must be one word of ASCII letters, digits or hyphens, and not just digits"
       :bad_build => InvalidVersion.bad_build.text()
       :no_entries => "there are no changelog entries to release"
       :only_internal => "internal changes alone can only make a pre-release"

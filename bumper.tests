@@ -136,8 +136,10 @@ test "malformed build metadata is refused" {
 test "each refusal has a message that says what was wrong" {
   refusal = each(Refusal.all)
   expect "{refusal}" == match refusal {
-    :bad_channel => "a channel must be one word of letters, digits or hyphens, and not just digits"
-    :bad_build => "build metadata must be letters, digits or hyphens with dots between them"
+    :bad_channel =>
+      "a channel must be one word of ASCII letters, digits or hyphens, and not just digits"
+    :bad_build =>
+      "build metadata must be ASCII letters, digits or hyphens with single dots between them"
     :no_entries => "there are no changelog entries to release"
     :only_internal => "internal changes alone can only make a pre-release"
     :number_too_large => "the next version would need a number above 9223372036854775807"

@@ -28,11 +28,13 @@ InvalidVersion is Shown {
   fn text(self) -> Text {
     match self {
       :not_three_numbers => "a version needs three numbers, as in 1.4.2"
-      :bad_number => "a version's numbers must be digits, with no leading zero"
+      :bad_number => "a version's numbers must be ASCII digits, with no leading zero"
       :number_too_large => "a version's numbers can't be more than {Int.max_value()}"
       :bad_pre_release =>
-        "a pre-release must be words or numbers with dots between them, as in rc.1"
-      :bad_build => "build metadata must be letters, digits or hyphens with dots between them"
+        "a pre-release must be ASCII letters, digits or hyphens with single dots between them, "
+          + "and its numbers must have no leading zero"
+      :bad_build =>
+        "build metadata must be ASCII letters, digits or hyphens with single dots between them"
     }
   }
 }

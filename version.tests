@@ -76,10 +76,13 @@ test "each fault has a message that says what was wrong" {
   fault = each(InvalidVersion.all)
   expect "{fault}" == match fault {
     :not_three_numbers => "a version needs three numbers, as in 1.4.2"
-    :bad_number => "a version's numbers must be digits, with no leading zero"
+    :bad_number => "a version's numbers must be ASCII digits, with no leading zero"
     :number_too_large => "a version's numbers can't be more than 9223372036854775807"
-    :bad_pre_release => "a pre-release must be words or numbers with dots between them, as in rc.1"
-    :bad_build => "build metadata must be letters, digits or hyphens with dots between them"
+    :bad_pre_release =>
+      "a pre-release must be ASCII letters, digits or hyphens with single dots between them, "
+        + "and its numbers must have no leading zero"
+    :bad_build =>
+      "build metadata must be ASCII letters, digits or hyphens with single dots between them"
   }
 }
 
