@@ -77,7 +77,7 @@ These hold for every input:
 - A text fails to parse in just the cases that are listed, and gets the `InvalidVersion` that's described above.
 - The next version has exactly the build metadata that was asked for, and none otherwise. The last version's metadata has no effect on the answer, or on a refusal.
 - After a breaking change, neither that release nor a later one has the major number of an earlier stable version (or below 1.0.0, its major and minor numbers). After a feature, none of them is a patch of such a version. Fixes and internal changes never raise the major or minor number, and a major number of 0 stays 0.
-- However many pre-releases are made or refused on the way, a final release that's given all of their entries is the one that would have been made without them. A pre-release's own entries make it final under the same numbers, unless they're all internal.
+- However many pre-releases are made or refused on the way, a final release that's given all of their entries is the one that would have been made without them, or gets the same refusal. A pre-release's own entries make it final under the same numbers, unless they're all internal.
 - No call panics or runs forever, short of running out of memory.
 
 The proofs stop at these points:

@@ -95,7 +95,7 @@ pub data Attempt { entries: List<Entry>, channel: Text, build: Text? }
 
 // However many pre-releases are made or refused on the way, a final release that's given all of
 // their entries is the one that would have been made without them. So no change is counted twice,
-// and no version is skipped.
+// and no version is skipped. If it would have been refused, it still is.
 pub fn release_after_pre_releases(
   start: Version,
   attempts: [Attempt],
@@ -107,11 +107,16 @@ pub fn release_after_pre_releases(
   }
 
   claim if next(start, all_entries, none, build) returns direct { succeeds and result == direct }
+  claim if next(start, all_entries, none, build) fails refusal { fails refusal }
 
   var last = start
   for attempt in attempts {
     invariant if next(start, all_entries, none, build) returns direct {
       next(last, all_entries, none, build) == direct
+    }
+
+    invariant if next(start, all_entries, none, build) fails refusal {
+      next(last, all_entries, none, build) fails refusal
     }
 
     pre_release = next(last, attempt.entries, attempt.channel, attempt.build) catch _ { continue }
