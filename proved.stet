@@ -1,5 +1,8 @@
 // The harm that a wrong version would do downstream, and proofs that it never happens. These are
 // worded without the rules that `next` follows. The package's users can't import this file.
+
+must be proved
+
 import ./bumper { BuildIdentifier, Entry, Refusal, Release, Version, next }
 
 // Whether a dependency on ^installed, such as ^1.4.2 or ^0.4.2, covers the other version's numbers.
