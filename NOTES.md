@@ -1,10 +1,11 @@
 # Notes
 
 ## Open questions about the spec
-1. **What if a switch of channel would go backward?** After 1.2.0-rc.2, a restart on `beta` gives 1.2.0-beta.1, which is lower. It's refused. The other way to stay greater is to skip to 1.2.1-beta.1, but that gives up 1.2.0 for good, and nobody asked to.
-2. **Can a pre-release be made final with no new entries, or only internal ones?** Not today. The spec refuses internal entries without exception, and with no entries there's none to name as the one that decided. To turn 2.0.0-rc.3 into 2.0.0, pass all the entries since the last stable release.
+1. **What if a switch of channel would go backward?** After 1.2.0-rc.2, a restart on `beta` gives 1.2.0-beta.1, which is lower. It's refused. The other way to stay greater is to skip to 1.2.1-beta.1, but that gives up 1.2.0 for good, and nobody asked to. It also means that after a pre-release on `dev` or `nightly`, those numbers can't have an `alpha` or a `beta`.
+2. **Can a pre-release be made final with no new entries, or only internal ones?** Not today. The spec refuses internal entries without exception, and with no entries there's none to name as the one that decided. To turn 2.0.0-rc.3 into 2.0.0, pass all the entries since the last stable release. Moving from `beta` to `rc` with nothing new needs the same.
 3. **What does a feature do below 1.0.0?** The spec only changes the rule for breaking changes, so a feature raises the minor number as usual. It follows that no changelog takes a project from 0.x to 1.0.0. Its owner picks that version, or 1.0.0-rc.1, by hand.
 4. **Does rule 2 below cover someone who depends on a pre-release?** Not today. After 2.0.0-rc.1, a breaking change gives 2.0.0-rc.2 or 2.0.0, and a dependency on ^2.0.0-rc.1 takes both. The standard lets a pre-release be unstable, and the spec says that continuing one increments its counter. The other way is to go to 3.0.0-rc.1.
+5. **What follows a placeholder such as 0.0.0-development?** It's taken as a pre-release of 0.0.0, so even a breaking change gives 0.0.0, as 0.3.0-rc.1 gives 0.3.0. The other way is 0.1.0, which is what follows a plain 0.0.0.
 
 ## Rules that must always hold
 1. The next version is always greater than the last one, whatever build metadata either has.

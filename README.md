@@ -82,7 +82,7 @@ These hold for every input:
 
 The proofs stop at these points:
 - They protect someone on a stable version. Someone on 2.0.0-rc.1 can get a breaking change in 2.0.0-rc.2 or 2.0.0.
-- They take your word that `last` is the latest release, and that each entry has the right kind.
+- They take your word that `last` is the latest release, and that each entry has the right kind. So pass the tag itself, and not what `git describe` prints: 1.4.2-3-gabc1234 is a pre-release of 1.4.2, and a fix after it gives 1.4.2 again.
 - They assume that Stet's standard library does what it claims, and they don't limit time or memory.
 
 These are only tested:

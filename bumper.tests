@@ -31,6 +31,11 @@ test "a pre-release becomes final if its numbers have room for the changes" {
   expect after("1.3.1-rc.1", [:fix]) == "1.3.1"
 }
 
+test "a placeholder or git's description of a commit is read as any other pre-release" {
+  expect after("0.0.0-development", [each(Kind.breaking, :feature, :fix)]) == "0.0.0"
+  expect after("1.4.2-3-gabc1234", [:fix]) == "1.4.2"
+}
+
 test "a pre-release is passed over if the changes outgrow it" {
   expect after("1.3.0-rc.1", [:breaking]) == "2.0.0"
   expect after("1.0.1-rc.1", [:breaking]) == "2.0.0"
@@ -72,7 +77,7 @@ test "a pre-release of a new version starts at 1" {
 test "internal changes can make a pre-release, but no changes can't" {
   expect after("1.4.2", [:internal], "dev") == "1.4.3-dev.1"
   expect after("2.0.0-rc.1", [:internal], "rc") == "2.0.0-rc.2"
-  expect after("2.0.0-rc.1", [], "rc") fails Refusal.no_entries
+  expect after(each("2.0.0-rc.1", "2.0.0-beta.3"), [], "rc") fails Refusal.no_entries
 }
 
 test "continuing a pre-release adds one to its counter" {
@@ -87,6 +92,7 @@ test "switching channels restarts the counter" {
 
 test "a switch to a channel that sorts lower is refused" {
   expect after("2.0.0-rc.2", [:fix], each("beta", "r", "RC")) fails Refusal.channel_goes_backward
+  expect after("1.4.3-dev.1", [:fix], each("alpha", "beta")) fails Refusal.channel_goes_backward
 }
 
 test "pre-releases that other tools made are followed where that's possible" {
