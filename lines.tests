@@ -1,0 +1,76 @@
+test "a section's heading is Unreleased in any letter case, or a version and then anything" {
+  expect classify_line("## [{each("Unreleased", "UNRELEASED", "unreleased")}]")
+    == :section(:unreleased)
+  expect classify_line("## [1.5.0-rc.1+ci.7]{each("", " - 2026-11-30 [YANKED]", " ]")}")
+    == :section(:release(Version.parse("1.5.0-rc.1+ci.7")))
+}
+
+test "any other section heading is malformed" {
+  title = each(
+    "Unreleased",
+    "[Unreleased] - soon",
+    "1.4.2",
+    "[v1.4.2]",
+    "[1.4]",
+    "[1.4.2",
+    "[1.4.2]x",
+    "[1.4.2](https://example.org)",
+    "[1.4.2]\t- 2026-11-30",
+    "[ 1.4.2]",
+    " [1.4.2]",
+    "[]",
+  )
+
+  expect classify_line("## {title}") == :section(:malformed)
+}
+
+test "a group's name gives its kind, in any letter case" {
+  (name, kind) = each(
+    ("Breaking", Kind.breaking),
+    ("Removed", :breaking),
+    ("Added", :feature),
+    ("Changed", :feature),
+    ("Deprecated", :feature),
+    ("Fixed", :fix),
+    ("Security", :fix),
+    ("Internal", :internal),
+  )
+
+  expect classify_line("### {each("{name}", name.lower_ascii(), name.upper_ascii())}")
+    == :group(kind)
+}
+
+test "any other group is unknown" {
+  expect classify_line("### {each("Misc", "Fix", "Breaking changes", " Added")}") == :group(none)
+}
+
+test "an entry's summary is the rest of its line, trimmed" {
+  expect classify_line("{each("-", "*", "+")}  \tAdd  --json ") == :entry("Add  --json")
+}
+
+test "an empty bullet or heading, an indented line or any other line is only text" {
+  line = each("- ", "* \t", "## ", "### ", "  - A", "\t- A", " ## [1.4.2]", " ```", "-A", "#### A")
+  expect classify_line(line) == :text
+}
+
+test "trailing whitespace and a byte order mark are ignored" {
+  line = each("", "## [Unreleased]", "## [1.4.2]", "### Fixed", "- A", "```")
+  expect classify_line("{each("", "\u{feff}")}{line}{each(" ", "\r", " \t\r")}")
+    == classify_line(line)
+}
+
+test "nothing in a code block is a heading or an entry" {
+  expect classify(["```md", "## [9.0.0]", "### Removed", "- A", "", "````", "- B", ""])
+    == [:fence, :code, :code, :code, :code, :fence, :entry("B"), :blank]
+}
+
+test is_marked_breaking {
+  "BREAKING: exit with 2"          => true
+  "BREAKING"                       => true
+  "**Breaking:** exit with 2"      => true
+  "**bREAKING CHANGE**"            => true
+  "Breaking out of a loop is safe" => false
+  "breaking: exit with 2"          => false
+  "*Breaking* exit with 2"         => false
+  "Not BREAKING"                   => false
+}
