@@ -1,0 +1,148 @@
+// Finds the last version in a changelog, and the entries that count toward the next one.
+
+import ./changelog { Entry, Kind }
+import ./lines { Line, classify, is_marked_breaking }
+import ./version { Version }
+
+// The number in a case is that of the line at fault, counting from 1.
+pub type InvalidChangelog =
+  | bad_date
+  | no_section
+  | unclosed_code_block(Int)
+  | bad_heading(Int)
+  | unknown_group(Int)
+  | entry_outside_group(Int)
+  | group_without_entry(Int)
+
+InvalidChangelog is Shown {
+  fn text(self) -> Text {
+    match self {
+      :bad_date => "the date must be a real one, written as YYYY-MM-DD"
+      :no_section => "a changelog needs a section that starts with the line ## [Unreleased]"
+      :unclosed_code_block(line) =>
+        "line {line}: a code block must be closed by a line that begins with ```"
+      :bad_heading(line) =>
+        "line {line}: the first section's heading must be ## [Unreleased], and each other must be "
+          + "a version, as in ## [1.4.2], alone or followed by a space"
+      :unknown_group(line) =>
+        "line {line}: a group must be Breaking, Removed, Added, Changed, Deprecated, Fixed, "
+          + "Security or Internal"
+      :entry_outside_group(line) => "line {line}: an entry must be in a group, such as ### Fixed"
+      :group_without_entry(line) =>
+        "line {line}: a group with text needs an entry, which is an unindented line that begins "
+          + "with -, * or +, a space and a summary"
+    }
+  }
+}
+
+// `line_numbers` has the line of each of the `entries`, counting from 1.
+pub data Changes { entries: List<Entry>, line_numbers: List<Int> }
+
+pub data Outline {
+  unreleased_index: Size,
+  has_unreleased_entries: Bool,
+  last: Version,
+  changes: Changes,
+}
+
+// Takes a text that was split at each LF.
+pub fn read_outline(text_lines: [Str]) -> Outline fails InvalidChangelog {
+  lines = classify(text_lines)
+  unreleased_index = lines.find_where(line => line is :section(_)) else fail :no_section
+  check_code_blocks(lines)
+  check_headings(lines, unreleased_index)
+
+  last_stable = greatest_version(lines, is_stable_only: true)
+  Outline {
+    unreleased_index,
+    has_unreleased_entries: section_has_entry(lines[unreleased_index + 1..]),
+    last: greatest_version(lines) else Version { major: 0, minor: 0, patch: 0 },
+    changes: read_changes(lines, last_stable),
+  }
+}
+
+fn check_code_blocks(lines: [Line]) fails InvalidChangelog {
+  var opening: Size? = none
+  for index, line in lines {
+    if line is :fence {
+      opening = if opening is none { index } else { none }
+    }
+  }
+
+  if opening is some(index) { fail :unclosed_code_block(index + 1) }
+}
+
+fn check_headings(lines: [Line], first_index: Size) fails InvalidChangelog {
+  for index, line in lines {
+    :section(heading) = line else continue
+    fits = if index == first_index { heading is :unreleased } else { heading is :release(_) }
+    if not fits { fail :bad_heading(index + 1) }
+  }
+}
+
+fn greatest_version(lines: [Line], is_stable_only: Bool = false) -> Version? {
+  var greatest: Version? = none
+  for line in lines {
+    :section(:release(version)) = line else continue
+    if is_stable_only and version.is_pre_release() { continue }
+    if greatest is some(earlier) and not earlier.precedes(version) { continue }
+    greatest = version
+  }
+
+  greatest
+}
+
+// Returns the entries of Unreleased, and of each pre-release that's above every stable version.
+fn read_changes(lines: [Line], last_stable: Version?) -> Changes fails InvalidChangelog {
+  var changes = Changes { entries: [], line_numbers: [] }
+  var is_counted = false, group_kind: Kind? = none
+  for index, line in lines {
+    line_number = index + 1
+    match line {
+      :section(heading) => {
+        is_released = heading is :release(version)
+          and last_stable is some(stable)
+          and not stable.precedes(version)
+        is_counted = not is_released
+        group_kind = none
+      }
+      :group(kind) if is_counted => {
+        if kind is none { fail :unknown_group(line_number) }
+
+        // A change that's described without a bullet would be left out of the version.
+        if group_has_only_text(lines[index + 1..]) { fail :group_without_entry(line_number) }
+        group_kind = kind
+      }
+      :entry(summary) if is_counted => {
+        kind = group_kind else fail :entry_outside_group(line_number)
+        changes.entries.push(Entry {
+          kind: if is_marked_breaking(summary) { :breaking } else { kind },
+          summary,
+        })
+
+        changes.line_numbers.push(line_number)
+      }
+      else => {}
+    }
+  }
+
+  changes
+}
+
+fn section_has_entry(below_heading: [Line]) -> Bool {
+  below_heading.first_where(line => line is :section(_) | :entry(_)) is some(:entry(_))
+}
+
+fn group_has_only_text(below_heading: [Line]) -> Bool {
+  var has_text = false
+  for line in below_heading {
+    match line {
+      :section(_) | :group(_) => break
+      :entry(_) => return false
+      :fence | :code | :text => has_text = true
+      :blank => {}
+    }
+  }
+
+  has_text
+}
