@@ -1,7 +1,7 @@
 // Finds the last version in a changelog, and the entries that count toward the next one.
 
 import ./changelog { Entry, Kind }
-import ./lines { Line, classify, is_marked_breaking }
+import ./lines { Line, is_marked_breaking }
 import ./version { Version }
 
 // The number in a case is that of the line at fault, counting from 1.
@@ -45,9 +45,7 @@ pub data Outline {
   changes: Changes,
 }
 
-// Takes a text that was split at each LF.
-pub fn read_outline(text_lines: [Str]) -> Outline fails InvalidChangelog {
-  lines = classify(text_lines)
+pub fn read_outline(lines: [Line]) -> Outline fails InvalidChangelog {
   unreleased_index = lines.find_where(line => line is :section(_)) else fail :no_section
   check_code_blocks(lines)
   check_headings(lines, unreleased_index)

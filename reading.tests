@@ -1,5 +1,7 @@
+import ./lines { classify }
+
 // As in the ticket, " / " stands for a line ending.
-fn outline_of(text: Str) -> Outline { read_outline(text.split_text(" / ")) }
+fn outline_of(text: Str) -> Outline { read_outline(classify(text.split_text(" / "))) }
 
 test "the last version is the greatest in any heading, wherever it stands" {
   (headings, last) = each(
