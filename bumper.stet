@@ -6,10 +6,16 @@ must be proved
 must not panic
 must terminate
 
+part cutting
+
+import time
 import ./changelog { decides, most_serious_kind }
+import ./lines { classify }
+import ./reading { read_outline }
 import ./version {
   fits_identifier_grammar, identifiers_are_lower, is_digits, is_identifier, is_numeric, parse_build,
 }
+import ./writing { add_release }
 
 pub type Version = version.Version
 pub type Number = version.Number
@@ -18,6 +24,7 @@ pub type BuildIdentifier = version.BuildIdentifier
 pub type InvalidVersion = version.InvalidVersion
 pub type Kind = changelog.Kind
 pub type Entry = changelog.Entry
+pub type InvalidChangelog = reading.InvalidChangelog
 
 // `decided_by` is the first entry of the most serious kind, and `entry_index` is its position.
 pub data Release { version: Version, decided_by: Entry, entry_index: Size }

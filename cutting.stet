@@ -1,0 +1,35 @@
+// Cuts a release straight from a changelog's text.
+
+part of bumper
+
+// `line_number` is the deciding entry's line in the text that was given, counting from 1, and
+// `text` is the new changelog.
+pub data CutRelease { version: Version, decided_by: Entry, line_number: Int, text: Text }
+
+// Works out the next release from a changelog, and writes it in under a date such as "2027-01-07".
+// `channel` and `build` are as for `next`.
+pub fn cut_release(text: Str, date: Str, channel: Str? = none, build: Str? = none) -> CutRelease
+    fails InvalidChangelog | Refusal {
+  if time.Date.parse(date) is none { fail InvalidChangelog.bad_date }
+
+  text_lines = text.split('\n').list()
+  lines = classify(text_lines)
+  outline = read_outline(lines)
+
+  // Old entries can make a pre-release final or change its channel, but can't continue it. `next`
+  // does the refusing, so that a bad channel or bad build metadata is still reported first.
+  is_repeat = not outline.has_unreleased_entries and is_on_channel(outline.last, channel)
+  entries: [Entry] = if is_repeat { [] } else { outline.changes.entries }
+  release = next(outline.last, entries, channel, build)
+
+  CutRelease {
+    version: release.version,
+    decided_by: release.decided_by,
+    line_number: outline.changes.line_numbers[release.entry_index],
+    text: add_release(text_lines, lines, outline.unreleased_index, release.version, date),
+  }
+}
+
+fn is_on_channel(version: Version, channel: Str?) -> Bool {
+  channel is some(name) and version.pre_release is [first, ..] and first == name
+}
