@@ -1,5 +1,5 @@
 # bumper
-A Stet package that works out a project's next [semantic version](https://semver.org) from its changelog entries, and says which entry decided it.
+A Stet package that works out a project's next [semantic version](https://semver.org) from its changelog entries, and says which entry decided it. It can also [cut the release](#cutting-a-release-from-a-changelog) straight from a changelog's text.
 
 Add it to your build script's project with `stet add PATH/TO/bumper tools/bumper`, and then:
 
@@ -26,6 +26,7 @@ demo/main.stet is a longer example, which handles refusals and goes through a se
 | Call | What it does |
 |-|-|
 | `next(last, entries, channel, build)` | Returns a `Release`, with the `version`, the entry that it was `decided_by` and that `entry_index`, or fails with a `Refusal`. The last two arguments are optional. |
+| `cut_release(text, date, channel, build)` | Returns a `CutRelease`, with the `version`, the entry that it was `decided_by`, that entry's `line_number` in the given text (from 1) and the new `text`. It fails with an `InvalidChangelog` or a `Refusal`. The last two arguments are optional. |
 | `Version.parse(text)` | Reads a version, or fails with an `InvalidVersion`. `"{version}"` prints one. |
 | `a.precedes(b)` | Says whether `a` is lower than `b`, ignoring build metadata. `==` doesn't ignore it. |
 | `Kind.from_name(word)` | Reads `breaking`, `feature`, `fix` or `internal`, or returns none. |
@@ -45,7 +46,7 @@ The first entry of the most serious kind decides.
 | 1.5.0-beta.3 | breaking | beta | 2.0.0-beta.1 | So do new numbers. |
 | 1.5.0-beta.3 | feature or fix | | 1.5.0 | The pre-release becomes final. |
 
-To make a pre-release final when nothing new has changed, pass all the entries since the last stable release. They don't raise the numbers a second time.
+To make a pre-release final when nothing new has changed, pass all the entries since the last stable release. They don't raise the numbers a second time. `cut_release` finds them for you.
 
 | Refusal | When |
 |-|-|
@@ -55,6 +56,65 @@ To make a pre-release final when nothing new has changed, pass all the entries s
 | `only_internal` | Every entry is internal, and there's no channel. |
 | `number_too_large` | A number or the counter would pass 2^63 - 1. |
 | `channel_goes_backward` | The new pre-release would be lower than the last, as with `beta` after 1.5.0-rc.1. Channels sort in ASCII order. |
+
+## Cutting a release from a changelog
+`cut_release` touches no files, so your script reads the changelog and saves the new text.
+
+```stet
+import tools/bumper
+
+fn main() {
+  changelog = """
+    ## [Unreleased]
+    ### Added
+    - Add --json
+
+    ## [1.4.2] - 2026-11-30
+    """
+
+  release = bumper.cut_release(changelog, "2027-01-07")
+  Console.print("{release.version}, by line {release.line_number}")  // 1.5.0, by line 3
+  Console.print(release.text.lines()[2])  // ## [1.5.0] - 2027-01-07
+}
+```
+
+### What's read
+Lines end in LF or CRLF. Trailing spaces are ignored, so an empty bullet is only text. `Unreleased` and the groups' names match in any letter case.
+- A line that begins with `## ` starts a section. The first must be `## [Unreleased]`. Each other is `## [VERSION]`, alone or followed by a space and anything.
+- A line that begins with `### ` starts a group, which gives its entries their kind.
+- A line that begins with `- `, `* ` or `+ ` is an entry, and the rest of that line, trimmed, is its summary. If that begins with `BREAKING` in capitals, or with `**Breaking` in any letter case, the entry is breaking in any group.
+- **Indented lines decide nothing.** A nested bullet isn't an entry, even if it says `BREAKING`, so give each breaking change an unindented line of its own.
+- A line that begins with three backticks opens or closes a code block. Nothing inside one is a heading, an entry or a link.
+
+| Group | Kind |
+|-|-|
+| Breaking or Removed | breaking |
+| Added, Changed or Deprecated | feature |
+| Fixed or Security | fix |
+| Internal | internal |
+
+### What counts
+The last version is the greatest in any heading, wherever it stands, or 0.0.0 if there's none. The sections that count are Unreleased and each pre-release that's greater than every stable version in the headings. Their entries, in the text's order, give the version or the `Refusal` just as they would in `next`.
+
+So a pre-release can become final, or change its channel, with nothing new. But while Unreleased has no entries, the last version's own channel is refused with `no_entries`.
+
+### What's written
+- A blank line and `## [VERSION] - YYYY-MM-DD` go directly after the Unreleased heading.
+- The Unreleased link is the first line of the form `[Unreleased]: URL/compare/OLD...HEAD`, where OLD is a version, perhaps after `v`. If there is one, NEW replaces OLD there, and the line `[VERSION]: URL/compare/OLD...NEW` follows it. NEW is the new version, with `v` if OLD has it.
+- Added lines end as the text's first line does. A text without a final line ending stays without one.
+
+### What's refused
+These come before any `Refusal`, and in this order, except that of the last three, the one on the earliest line is reported. Those three are only looked for in the sections that count. `line` is the number of the earliest line with that fault, and is in the message too.
+
+| `InvalidChangelog` | When |
+|-|-|
+| `bad_date` | The date isn't a real day, written as YYYY-MM-DD. |
+| `no_section` | There's no section. |
+| `unclosed_code_block(line)` | The code block that opens on that line is never closed. |
+| `bad_heading(line)` | A section's heading doesn't fit. |
+| `unknown_group(line)` | A group isn't in the table above. |
+| `entry_outside_group(line)` | An entry isn't in any group. |
+| `group_without_entry(line)` | The group whose heading is on that line has text but no entry. Any line that isn't blank is text. |
 
 ## Why a text isn't a version
 The build metadata is whatever follows the first `+`, and the pre-release is whatever follows the first `-` before that. The rest is split at its dots, to give the numbers.

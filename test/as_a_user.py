@@ -44,11 +44,13 @@ class AsAUser(unittest.TestCase):
         self.assertEqual(ran.returncode, 0, ran.stdout + ran.stderr)
         self.assertEqual(ran.stdout.splitlines(), lines)
 
-    def test_the_readme_example_prints_what_its_comments_say(self):
-        [example] = re.findall(r"^```stet\n(.*?)^```$", README, re.M | re.S)
-        promised = re.findall(r"Console\.print\(.*\)  // (.*)", example)
-        self.assertTrue(promised)
-        self.assert_prints(example, promised)
+    def test_the_readme_examples_print_what_their_comments_say(self):
+        examples = re.findall(r"^```stet\n(.*?)^```$", README, re.M | re.S)
+        self.assertEqual(len(examples), 2)
+        for example in examples:
+            promised = re.findall(r"Console\.print\(.*\)  // (.*)", example)
+            self.assertTrue(promised)
+            self.assert_prints(example, promised)
 
     def test_each_row_of_the_readme_gives_its_next_version(self):
         calls, versions = "", []
@@ -69,6 +71,24 @@ fn show(last: Str, word: Str, channel: Str?) {
 
 fn main() {
 """ + calls + "}\n", versions)
+
+    def test_each_group_in_the_readme_gives_its_kind(self):
+        calls, kinds = "", []
+        for groups, kind in readme_table("Group"):
+            for group in re.split(", | or ", groups):
+                calls += f'  show("{group}")\n'
+                kinds.append(kind)
+
+        self.assert_prints("""\
+import tools/bumper
+
+fn show(group: Str) {
+  release = bumper.cut_release("## [Unreleased]\\n### {group}\\n- A", "2027-01-07", "rc")
+  Console.print(release.decided_by.kind.name)
+}
+
+fn main() {
+""" + calls + "}\n", kinds)
 
     def test_each_malformed_version_in_the_readme_gets_its_fault(self):
         rows = readme_table("InvalidVersion")
@@ -110,6 +130,22 @@ fn main() { _ = Version.parse("1.4") }
 """)
         self.assertEqual(ran.returncode, 1)
         self.assertIn("error: a version needs three numbers, as in 1.4.2", ran.stderr.splitlines())
+
+    def test_a_fault_in_a_changelog_gives_its_line_to_the_caller_and_the_log(self):
+        ran = self.run_program("""\
+import tools/bumper { InvalidChangelog }
+
+fn main() {
+  text = "## [Unreleased]\\n- A"
+  _ = bumper.cut_release(text, "2027-01-07") catch InvalidChangelog.entry_outside_group(line) {
+    Console.print("{line}")
+  }
+
+  _ = bumper.cut_release(text, "2027-01-07")
+}
+""")
+        self.assertEqual((ran.returncode, ran.stdout), (1, "2\n"), ran.stderr)
+        self.assertIn("line 2: an entry must be in a group, such as ### Fixed", ran.stderr)
 
     def test_a_malformed_version_cannot_be_made_from_its_fields(self):
         # Every proof takes this for granted. The compiler can't tell that `zero` is 0.
@@ -154,6 +190,26 @@ fn main() {
   Console.print("decided by: {release.entry_index}")
 }
 """, ["prints back: true", "is lower: true", "is next: true", "decided by: 1000000"])
+
+    def test_a_changelog_of_a_third_of_a_million_lines_is_cut_in_a_few_seconds(self):
+        self.assert_prints("""\
+import tools/bumper
+
+fn main() {
+  var text = "## [Unreleased]\\n### Fixed\\n" + "- A fix\\n".repeat(100_000)
+  text += "### Added\\n- A feature\\n"
+  for patch in reverse 0..20_000 {
+    text += "## [1.0.{patch}]\\n### Fixed\\n" + "- An old fix\\n".repeat(10)
+  }
+
+  start = Clock.monotonic()
+  release = bumper.cut_release(text, "2027-01-07")
+  Console.print("in time: {Clock.monotonic() - start < 5s}")
+  Console.print("{release.version} by line {release.line_number}: {release.decided_by.summary}")
+  expected = text.replace("[Unreleased]\\n", "[Unreleased]\\n\\n## [1.1.0] - 2027-01-07\\n")
+  Console.print("is kept: {release.text == expected}")
+}
+""", ["in time: true", "1.1.0 by line 100004: A feature", "is kept: true"])
 
 
 if __name__ == "__main__":
