@@ -160,3 +160,194 @@ test "an indented line decides nothing" {
   expect decision("## [Unreleased] / ### Fixed / - A /   - BREAKING: B / ## [1.4.2]")
     == "1.4.3 by line 3, fix: A"
 }
+
+// The rest of this file generates changelogs from rows. The model goes by what each row is meant to
+// be, and never parses the text.
+type Digit = Int where 0 <= it <= 1
+type Channel = beta | rc
+
+type Row =
+  | unreleased
+  | release(Digit, Digit, Digit, Channel?)
+  | group(Kind)
+  | unknown_group
+  | entry(Bool)  // Whether it's marked as breaking.
+  | prose
+  | blank
+  | link
+  | example  // A code block that holds a heading, an entry and a link.
+
+// Most groups come with an entry, or nearly every changelog would be refused.
+type Piece = change(Kind) | pre_release(Digit, Digit, Channel) | row(Row)
+type Pieces = List<Piece> where it.size <= 12
+
+fn rows_of(piece: Piece) -> List<Row> {
+  match piece {
+    :change(kind) => [:group(kind), :entry(false)]
+    :pre_release(major, minor, channel) => [:release(major, minor, 0, channel)]
+    :row(row) => [row]
+  }
+}
+
+fn version_of(row: Row) -> Version? {
+  :release(major, minor, patch, channel) = row else return none
+  Version {
+    major,
+    minor,
+    patch,
+    pre_release: if channel is some(on) { [on.name, "1"] } else { [] },
+  }
+}
+
+table group_name(kind: Kind) -> Str {
+  :breaking => "Removed"
+  :feature  => "changed"
+  :fix      => "SECURITY"
+  :internal => "Internal"
+}
+
+fn spell(row: Row, end: Str) -> Text {
+  match row {
+    :unreleased => "## [Unreleased] "
+    :release(_, _, _, _) => "## [{version_of(row) else panic("it's a release")}] - 2026-11-30"
+    :group(kind) => "### {group_name(kind)}"
+    :unknown_group => "### Misc"
+    :entry(is_marked) => if is_marked { "* BREAKING" } else { "- Breaking" }
+    :prose => "  - BREAKING"
+    :blank => " "
+    :link => "[unreleased]: u/compare/v0.0.1...HEAD"
+    :example => ["```", "## [9.0.0]", "- BREAKING", spell(:link, end), "```"].join(end)
+  }
+}
+
+fn line_of(rows: [Row], index: Size) -> Int {
+  1 + rows[..index].sum(row => if row is :example { 5 } else { 1 })
+}
+
+fn is_section(row: Row) -> Bool { row is :unreleased | :release(_, _, _, _) }
+
+fn is_heading(row: Row) -> Bool { is_section(row) or row is :group(_) | :unknown_group }
+
+// Returns the release, and the line of the entry that decided it.
+fn model(rows: [Row], channel: Str?) -> (Release, Int) {
+  first = rows.find_where(is_section) else fail InvalidChangelog.no_section
+  for index, row in rows {
+    if is_section(row) and (row is :unreleased) != (index == first) {
+      fail InvalidChangelog.bad_heading(line_of(rows, index))
+    }
+  }
+
+  versions = rows.filter_map(version_of)
+  var entries = List<Entry>(), entry_lines = List<Int>(), has_unreleased = false
+  for index, row in rows {
+    section = rows[..index].last_where(is_section) else continue
+    if version_of(section) is some(version)
+        and not (version.is_pre_release()
+          and versions.all(other => other.is_pre_release() or other.precedes(version))) {
+      continue
+    }
+
+    line = line_of(rows, index)
+    below = rows[index + 1..]
+    body = below[..below.find_where(is_heading) else below.size]
+    if row is :unknown_group { fail InvalidChangelog.unknown_group(line) }
+    if row is :group(_) and body.any(it => it != :blank) and not body.any(it => it is :entry(_)) {
+      fail InvalidChangelog.group_without_entry(line)
+    }
+
+    :entry(is_marked) = row else continue
+    some(:group(kind)) =
+      rows[..index].last_where(is_heading) else fail InvalidChangelog.entry_outside_group(line)
+    entries.push(Entry {
+      kind: if is_marked { :breaking } else { kind },
+      summary: spell(row, "")[2..],
+    })
+
+    entry_lines.push(line)
+    if section is :unreleased { has_unreleased = true }
+  }
+
+  last = versions.first_where(version => not versions.any(other => version.precedes(other)))
+    else Version.parse("0.0.0")
+  if not has_unreleased and channel is some(name) and last.text().contains("-{name}.") {
+    fail Refusal.no_entries
+  }
+
+  release = next(last, entries, channel)
+  (release, entry_lines[release.entry_index])
+}
+
+fn model_text(rows: [Row], version: Version, end: Str) -> Text {
+  var spelled = List<Text>()
+  for index, row in rows {
+    if index == rows.find(:link) {
+      spelled.push("[unreleased]: u/compare/v{version}...HEAD")
+      spelled.push("[{version}]: u/compare/v0.0.1...v{version}")
+    } else {
+      spelled.push(spell(row, end))
+    }
+
+    if row is :unreleased { spelled += ["", "## [{version}] - {today}"] }
+  }
+
+  spelled.join(end)
+}
+
+fn check_against_model(rows: [Row], channel: Str?, end: Str, final_end: Str) {
+  text = rows.map(row => spell(row, end)).join(end) + final_end
+  (expected, line_number) = model(rows, channel) catch refusal {
+    expect cut_release(text, today, channel) fails actual and "{actual}" == "{refusal}"
+    return
+  }
+
+  release = cut_release(text, today, channel)
+  expect release == CutRelease {
+    version: expected.version,
+    decided_by: expected.decided_by,
+    line_number,
+    text: model_text(rows, expected.version, end) + final_end,
+  }
+
+  expect rows.filter_map(version_of).all(version => version.precedes(release.version))
+  reread = read_outline(classify(release.text.split('\n').list()))
+  expect reread.last == release.version and not reread.has_unreleased_entries
+  expect cut_release(release.text, today, channel) fails Refusal.no_entries
+}
+
+test "a generated changelog is cut or refused as a simple model says" (
+  preamble: Row?,
+  pieces: Pieces,
+  is_crlf: Bool,
+  has_final_ending: Bool,
+) {
+  var rows: List<Row> = if preamble is some(row) { [row, :unreleased] } else { [:unreleased] }
+  rows += pieces.flat_map(rows_of)
+  end = if is_crlf { "\r\n" } else { "\n" }
+  for channel in [none, some("beta"), some("rc")] {
+    check_against_model(rows, channel, end, if has_final_ending { end } else { "" })
+  }
+}
+
+// Generated changelogs seldom have nothing unreleased above a pre-release that has entries.
+test "each pair of earlier releases is followed as the model says" {
+  releases: List<Row> = [
+    :release(0, 1, 0, :beta),
+    :release(0, 1, 0, none),
+    :release(0, 1, 1, none),
+    :release(1, 0, 0, :beta),
+    :release(1, 0, 0, :rc),
+    :release(1, 0, 0, none),
+  ]
+
+  unreleased = if each(true, false) { rows_of(:change(:internal)) } else { [] }
+  upper = [each(releases)] + rows_of(:change(each(Kind.all)))
+  lower = [each(releases)] + rows_of(:change(:feature))
+  for channel in [none, some("beta"), some("rc")] {
+    check_against_model(
+      [Row.unreleased] + unreleased + upper + lower + [Row.link],
+      channel,
+      "\n",
+      "",
+    )
+  }
+}
