@@ -10,10 +10,11 @@ part cutting
 
 import time
 import ./changelog { decides, most_serious_kind }
-import ./lines { classify }
+import ./lines { classify, is_above_headings }
 import ./reading { read_outline }
 import ./version {
-  fits_identifier_grammar, identifiers_are_lower, is_digits, is_identifier, is_numeric, parse_build,
+  fits_identifier_grammar, identifiers_are_lower, is_digits, is_identifier, is_lower, is_numeric,
+  not_above_is_below, parse_build,
 }
 import ./writing { add_release }
 

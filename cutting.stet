@@ -10,6 +10,10 @@ pub data CutRelease { version: Version, decided_by: Entry, line_number: Int, tex
 // `channel` and `build` are as for `next`.
 pub fn cut_release(text: Str, date: Str, channel: Str? = none, build: Str? = none) -> CutRelease
     fails InvalidChangelog | Refusal {
+  spec before = text.bytes.parts('\n')
+
+  claim if succeeds { is_above_headings(before, result.version) }
+
   if time.Date.parse(date) is none { fail InvalidChangelog.bad_date }
 
   text_lines = text.split('\n').list()
@@ -21,6 +25,11 @@ pub fn cut_release(text: Str, date: Str, channel: Str? = none, build: Str? = non
   is_repeat = not outline.has_unreleased_entries and is_on_channel(outline.last, channel)
   entries: [Entry] = if is_repeat { [] } else { outline.changes.entries }
   release = next(outline.last, entries, channel, build)
+  prove every other: Version {
+    if not is_lower(outline.last, other) { is_lower(other, release.version) }
+  } by {
+    not_above_is_below(other, outline.last, release.version)
+  }
 
   CutRelease {
     version: release.version,

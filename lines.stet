@@ -1,7 +1,7 @@
 // What each line of a changelog's text is. Whether it belongs there is up to reading.stet.
 
 import ./changelog { Kind }
-import ./version { Version }
+import ./version { Version, is_lower, spelling, spelling_reads_back }
 
 pub type Heading = unreleased | release(Version) | malformed
 
@@ -16,8 +16,16 @@ pub type Line =
 
 // Takes a text that was split at each LF.
 pub fn classify(lines: [Str]) -> List<Line> {
+  claim result.size == lines.size
+  claim every index, line in result { describes(line, lines[index], is_outside_code(lines, index)) }
+
   var classified = List<Line>(), is_in_code = false
-  for line in lines {
+  for index, line in lines {
+    invariant classified.size == index and is_in_code != is_outside_code(lines, index)
+    invariant every at, done in classified {
+      describes(done, lines[at], is_outside_code(lines, at))
+    }
+
     found = classify_line(line)
     if found is :fence { is_in_code = not is_in_code }
     classified.push(if is_in_code and found is not :fence { :code } else { found })
@@ -27,6 +35,9 @@ pub fn classify(lines: [Str]) -> List<Line> {
 }
 
 fn classify_line(line: Str) -> Line {
+  claim (result is :fence) == is_fence(line)
+  claim describes(result, line, true)
+
   content = without_mark(line).trim_end()
   if content.starts_with("```") { return :fence }
   if content.strip_prefix("## ") is some(title) { return :section(read_heading(title)) }
@@ -39,16 +50,36 @@ fn classify_line(line: Str) -> Line {
 }
 
 // Some editors begin a file with a byte order mark, which would hide a heading there.
-pub fn without_mark(line: Str) -> Str { line.trim_prefix("\u{feff}") }
+pub fn without_mark(line: Str) -> Str {
+  claim result == unmarked(line)
+
+  line.trim_prefix("\u{feff}")
+}
 
 pub fn is_unreleased_label(label: Str) -> Bool { label.equals_no_case_ascii("[Unreleased]") }
 
 fn read_heading(title: Str) -> Heading {
+  claim every version: Version { (result == :release(version)) == is_title_of(title, version) }
+
   if is_unreleased_label(title) { return :unreleased }
   (label, _) = title.cut(' ')
   opened = label.strip_prefix("[") else return :malformed
   name = opened.strip_suffix("]") else return :malformed
-  :release(Version.parse(name) catch _ { return :malformed })
+  parsed = Version.parse(name) catch _ {
+    prove every version: Version { spelling(version) != name } by {
+      if spelling(version) == name { spelling_reads_back(version, name) }
+    }
+
+    return :malformed
+  }
+
+  prove every version: Version {
+    if spelling(version) == name { version == parsed }
+  } by {
+    spelling_reads_back(version, name)
+  }
+
+  :release(parsed)
 }
 
 table kind_of_group(lowercase_name: Str) -> Kind? {
@@ -62,4 +93,47 @@ table kind_of_group(lowercase_name: Str) -> Kind? {
 // Without the stars it takes capitals, since "Breaking out of a loop" is an ordinary summary.
 pub fn is_marked_breaking(summary: Str) -> Bool {
   summary.starts_with("BREAKING") or summary.starts_with_no_case_ascii("**Breaking")
+}
+
+// The rest is how the claims read a changelog, which is kept apart from the code on purpose.
+
+pub spec fn unmarked(line: [u8]) -> [u8] {
+  if line.starts_with("\u{feff}") { line[3..] } else { line }
+}
+
+pub spec fn content_of(line: [u8]) -> [u8] { unmarked(line).trim_end() }
+
+pub spec fn is_fence(line: [u8]) -> Bool { content_of(line).starts_with("```") }
+
+pub spec fn is_outside_code(lines: [[u8]], index: Int) -> Bool {
+  0 <= index <= lines.size and lines[..index].count(line => is_fence(line)) % 2 == 0
+}
+
+pub spec fn is_section(line: [u8]) -> Bool { content_of(line).starts_with("## ") }
+
+pub spec fn is_heading_of(line: [u8], version: Version) -> Bool {
+  is_section(line) and is_title_of(content_of(line)[3..], version)
+}
+
+spec fn is_title_of(title: [u8], version: Version) -> Bool {
+  title.cut(' ').0 == ['['] + spelling(version) + [']']
+}
+
+pub spec fn is_entry(line: [u8]) -> Bool { content_of(line) is ['-' | '*' | '+', ' ', ..] }
+
+pub spec fn describes(found: Line, line: [u8], is_live: Bool) -> Bool {
+  (found is :section(_)) == (is_live and is_section(line))
+    and (found is :entry(_)) == (is_live and is_entry(line))
+    and every version: Version {
+      (found == :section(:release(version))) == (is_live and is_heading_of(line, version))
+    }
+}
+
+// Whether every version in a heading is lower than this one.
+pub spec fn is_above_headings(lines: [[u8]], version: Version) -> Bool {
+  every index, line in lines {
+    every other: Version {
+      if is_outside_code(lines, index) and is_heading_of(line, other) { is_lower(other, version) }
+    }
+  }
 }

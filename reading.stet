@@ -2,7 +2,7 @@
 
 import ./changelog { Entry, Kind }
 import ./lines { Line, is_marked_breaking }
-import ./version { Version }
+import ./version { Version, is_lower, precedence_is_transitive }
 
 // The number in a case is that of the line at fault, counting from 1.
 pub type InvalidChangelog =
@@ -46,6 +46,12 @@ pub data Outline {
 }
 
 pub fn read_outline(lines: [Line]) -> Outline fails InvalidChangelog {
+  claim if succeeds {
+    every line in lines {
+      if line is :section(:release(version)) { not is_lower(result.last, version) }
+    }
+  }
+
   unreleased_index = lines.find_where(line => line is :section(_)) else fail :no_section
   check_code_blocks(lines)
   check_headings(lines, unreleased_index)
@@ -79,11 +85,23 @@ fn check_headings(lines: [Line], first_index: Size) fails InvalidChangelog {
 }
 
 fn greatest_version(lines: [Line], is_stable_only: Bool = false) -> Version? {
+  claim is_greatest(result, lines, is_stable_only)
+
   var greatest: Version? = none
-  for line in lines {
+  for index, line in lines {
+    invariant is_greatest(greatest, lines[..index], is_stable_only)
+
     :section(:release(version)) = line else continue
     if is_stable_only and version.is_pre_release() { continue }
     if greatest is some(earlier) and not earlier.precedes(version) { continue }
+    prove every other: Version {
+      if greatest is some(earlier) and is_lower(version, other) { is_lower(earlier, other) }
+    } by {
+      if greatest is some(earlier) and is_lower(version, other) {
+        precedence_is_transitive(earlier, version, other)
+      }
+    }
+
     greatest = version
   }
 
@@ -143,4 +161,16 @@ fn group_has_only_text(below_heading: [Line]) -> Bool {
   }
 
   has_text
+}
+
+spec fn is_greatest(greatest: Version?, lines: [Line], is_stable_only: Bool) -> Bool {
+  (if greatest is some(found) {
+    any line in lines { line == :section(:release(found)) }
+  })
+    and every line in lines {
+      if line is :section(:release(version))
+          and (version.pre_release.size == 0 or not is_stable_only) {
+        greatest is some(found) and not is_lower(found, version)
+      }
+    }
 }

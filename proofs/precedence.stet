@@ -28,6 +28,14 @@ pub proof fn exactly_one_comes_first(a: Version, b: Version) {
   identifier_order_is_total(a.pre_release, b.pre_release)
 }
 
+pub proof fn not_above_is_below(other: Version, last: Version, next: Version) {
+  require is_lower(last, next)
+  claim is_lower(last, other) or is_lower(other, next)
+
+  identifier_order_is_total(other.pre_release, last.pre_release)
+  identifier_order_is_transitive(other.pre_release, last.pre_release, next.pre_release)
+}
+
 proof fn identifier_order_is_transitive(a: [[u8]], b: [[u8]], c: [[u8]]) {
   decreases a.size
   claim if identifiers_are_lower(a, b) and identifiers_are_lower(b, c) {

@@ -5,6 +5,13 @@ part of version
 pub proof fn printed_version_reads_back(version: Version) {
   claim Version.parse(version.text()) == version
 
+  spelling_reads_back(version, version.text())
+}
+
+pub proof fn spelling_reads_back(version: Version, text: Str) {
+  require text == spelling(version)
+  claim Version.parse(text) == version
+
   spelling_cuts_apart(version)
   numbers_split_apart(version)
   if version.pre_release.size > 0 { identifiers_split_apart(version.pre_release) }
