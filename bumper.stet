@@ -16,7 +16,7 @@ import ./version {
   fits_identifier_grammar, identifiers_are_lower, is_digits, is_identifier, is_lower, is_numeric,
   not_above_is_below, parse_build,
 }
-import ./writing { add_release }
+import ./writing { add_release, is_only_release_added }
 
 pub type Version = version.Version
 pub type Number = version.Number

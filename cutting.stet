@@ -13,6 +13,9 @@ pub fn cut_release(text: Str, date: Str, channel: Str? = none, build: Str? = non
   spec before = text.bytes.parts('\n')
 
   claim if succeeds { is_above_headings(before, result.version) }
+  claim if succeeds {
+    is_only_release_added(before, result.text.bytes.parts('\n'), result.version, date)
+  }
 
   if time.Date.parse(date) is none { fail InvalidChangelog.bad_date }
 

@@ -97,11 +97,13 @@ pub fn is_marked_breaking(summary: Str) -> Bool {
 
 // The rest is how the claims read a changelog, which is kept apart from the code on purpose.
 
+const whitespace = ascii_set(" \t\r\n\u{c}")
+
 pub spec fn unmarked(line: [u8]) -> [u8] {
   if line.starts_with("\u{feff}") { line[3..] } else { line }
 }
 
-pub spec fn content_of(line: [u8]) -> [u8] { unmarked(line).trim_end() }
+pub spec fn content_of(line: [u8]) -> [u8] { unmarked(line).trim_end_chars(whitespace) }
 
 pub spec fn is_fence(line: [u8]) -> Bool { content_of(line).starts_with("```") }
 
@@ -110,6 +112,15 @@ pub spec fn is_outside_code(lines: [[u8]], index: Int) -> Bool {
 }
 
 pub spec fn is_section(line: [u8]) -> Bool { content_of(line).starts_with("## ") }
+
+pub spec fn is_first_section(lines: [[u8]], index: Int) -> Bool {
+  0 <= index < lines.size
+    and is_outside_code(lines, index)
+    and is_section(lines[index])
+    and every earlier in 0..index {
+      not (is_outside_code(lines, earlier) and is_section(lines[earlier]))
+    }
+}
 
 pub spec fn is_heading_of(line: [u8], version: Version) -> Bool {
   is_section(line) and is_title_of(content_of(line)[3..], version)
@@ -124,6 +135,7 @@ pub spec fn is_entry(line: [u8]) -> Bool { content_of(line) is ['-' | '*' | '+',
 pub spec fn describes(found: Line, line: [u8], is_live: Bool) -> Bool {
   (found is :section(_)) == (is_live and is_section(line))
     and (found is :entry(_)) == (is_live and is_entry(line))
+    and (if found is :text { is_live })
     and every version: Version {
       (found == :section(:release(version))) == (is_live and is_heading_of(line, version))
     }

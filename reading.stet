@@ -47,6 +47,15 @@ pub data Outline {
 
 pub fn read_outline(lines: [Line]) -> Outline fails InvalidChangelog {
   claim if succeeds {
+    result.changes.line_numbers.size == result.changes.entries.size
+  }
+
+  claim if succeeds {
+    result.unreleased_index == lines.find_where(line => line is :section(_))
+  }
+
+  claim if succeeds and result.changes.entries.size > 0 { result.unreleased_index + 1 < lines.size }
+  claim if succeeds {
     every line in lines {
       if line is :section(:release(version)) { not is_lower(result.last, version) }
     }
@@ -110,9 +119,23 @@ fn greatest_version(lines: [Line], is_stable_only: Bool = false) -> Version? {
 
 // Returns the entries of Unreleased, and of each pre-release that's above every stable version.
 fn read_changes(lines: [Line], last_stable: Version?) -> Changes fails InvalidChangelog {
+  claim if succeeds { result.line_numbers.size == result.entries.size }
+  claim if succeeds and result.entries.size > 0 {
+    any index in 0..lines.size - 1 { lines[index] is :section(_) }
+  }
+
   var changes = Changes { entries: [], line_numbers: [] }
   var is_counted = false, group_kind: Kind? = none
   for index, line in lines {
+    invariant changes.line_numbers.size == changes.entries.size
+    invariant if is_counted {
+      any above in 0..index { lines[above] is :section(_) }
+    }
+
+    invariant if changes.entries.size > 0 {
+      any above in 0..index - 1 { lines[above] is :section(_) }
+    }
+
     line_number = index + 1
     match line {
       :section(heading) => {

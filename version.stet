@@ -136,7 +136,7 @@ spec fn suffix(mark: u8, identifiers: [[u8]]) -> [u8] {
 }
 
 // All the reasons that a text isn't a version, in the order that they're reported.
-spec fn first_fault(text: [u8]) -> InvalidVersion? {
+pub spec fn first_fault(text: [u8]) -> InvalidVersion? {
   (release, build) = text.cut('+')
   (core, pre_release) = release.cut('-')
   numbers = core.parts('.')

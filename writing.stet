@@ -1,7 +1,12 @@
 // Adds a release's heading and link to a changelog's text.
 
-import ./lines { Line, is_unreleased_label, without_mark }
-import ./version { Version }
+part proofs/writing
+
+import ./lines {
+  Line, content_of, describes, is_fence, is_first_section, is_heading_of, is_outside_code,
+  is_section, is_unreleased_label, unmarked, without_mark,
+}
+import ./version { Version, first_fault, spelling, spelling_is_one_word }
 
 // The line `[Unreleased]: URL/compare/OLD...HEAD`, in pieces that keep its spelling. OLD is
 // `tag_prefix` and then `version`.
@@ -15,8 +20,17 @@ pub fn add_release(
   version: Version,
   date: Str,
 ) -> Text {
-  require unreleased_index < lines.size, lines.size == text_lines.size
+  require unreleased_index + 1 < lines.size, lines.size == text_lines.size
+  proved require every line in text_lines { not line.has('\n') }
+  proved require not date.has('\n')
+  proved require is_first_section(text_lines, unreleased_index)
+  proved require every index, line in lines {
+    if line is :text { is_outside_code(text_lines, index) }
+  }
 
+  claim is_only_release_added(text_lines, result.bytes.parts('\n'), version, date)
+
+  proof spelling_is_one_word(version)
   var output: List<Text> = text_lines.map(line => copy line), heading_index = unreleased_index
   carriage_return = if text_lines[0].ends_with("\r") { "\r" } else { "" }
 
@@ -26,10 +40,24 @@ pub fn add_release(
     release_link = "[{version}]: {compare}{link.version}...{link.tag_prefix}{version}"
     insert_after(edit output, index, release_link, carriage_return)
     if index < unreleased_index { heading_index += 1 }
+
+    spec start = link.label.size + link.url.size + 11 + link.tag_prefix.size
+    prove is_link(text_lines[index], start, start + link.version.size)
+    prove is_relinked(text_lines[index], output[index], version, index == lines.size - 1)
+    prove is_link_moved(text_lines, output, index, version)
+    proof link_moves_no_section(text_lines, output, index, version)
   }
 
+  spec kept = output
+  prove is_first_section(kept, heading_index) and heading_index + 1 < kept.size
+  prove every line in kept { not line.has('\n') }
   insert_after(edit output, heading_index, "", carriage_return)
   insert_after(edit output, heading_index + 1, "## [{version}] - {date}", carriage_return)
+  prove output[..heading_index + 1] + output[heading_index + 3..] == kept
+  prove output[..heading_index + 1] == kept[..heading_index + 1]
+  proof first_section_stays(kept, output, heading_index)
+  prove is_added_under(text_lines, output, heading_index, version, date)
+  proof lines_split_apart(output)
   output.join("\n")
 }
 
@@ -47,6 +75,9 @@ fn insert_after(edit lines: List<Text>, index: Size, line: Str, carriage_return:
 
 fn find_link(text_lines: [Str], lines: [Line]) -> (Size, Link)? {
   require lines.size == text_lines.size
+  claim if result is some((index, link)) {
+    index < lines.size and lines[index] is :text and is_spelled(text_lines[index], link)
+  }
 
   for index, line in lines {
     if line is :text and read_link(text_lines[index]) is some(link) { return (index, link) }
@@ -56,6 +87,8 @@ fn find_link(text_lines: [Str], lines: [Line]) -> (Size, Link)? {
 }
 
 fn read_link(line: Str) -> Link? {
+  claim if result is some(link) { is_spelled(line, link) }
+
   (label, target) = line.cut_text(": ")
   if not is_unreleased_label(without_mark(label)) { return none }
 
@@ -73,4 +106,78 @@ fn read_link(line: Str) -> Link? {
     version,
     trailing_space,
   }
+}
+
+spec fn is_spelled(line: [u8], link: Link) -> Bool {
+  line
+      == link.label.bytes
+        + ": "
+        + link.url
+        + "/compare/"
+        + link.tag_prefix
+        + link.version
+        + "...HEAD"
+        + link.trailing_space
+    and unmarked(link.label).equals_no_case_ascii("[Unreleased]")
+    and (link.tag_prefix == "" or link.tag_prefix == "v")
+    and first_fault(link.version) is none
+}
+
+// The rest says what cutting a release may do to a changelog. Its lines are split at each LF, so a
+// CR is part of its line.
+
+pub spec fn is_only_release_added(
+  before: [[u8]],
+  after: [[u8]],
+  version: Version,
+  date: [u8],
+) -> Bool {
+  any index in 0..after.size { is_added_under(before, after, index, version, date) }
+}
+
+// Under the first section's heading are a blank line and the release's heading. Without those two,
+// the lines are what they were, but for the link.
+pub spec fn is_added_under(
+  before: [[u8]],
+  after: [[u8]],
+  index: Int,
+  version: Version,
+  date: [u8],
+) -> Bool {
+  if not is_first_section(after, index) or index + 3 > after.size { return false }
+
+  kept = after[..index + 1] + after[index + 3..]
+  (after[index + 1] == "" or after[index + 1] == "\r")
+    and after[index + 2] == "## [" + spelling(version) + "] - " + date + after[index + 1]
+    and (kept == before or any at in 0..before.size { is_link_moved(before, kept, at, version) })
+}
+
+// One line has the new version in its link, and a link to the release follows it.
+pub spec fn is_link_moved(before: [[u8]], after: [[u8]], index: Int, version: Version) -> Bool {
+  0 <= index < before.size
+    and after.size == before.size + 1
+    and after[..index] == before[..index]
+    and after[index + 2..] == before[index + 1..]
+    and is_outside_code(before, index)
+    and is_relinked(before[index], after[index], version, index == before.size - 1)
+    and after[index + 1].starts_with("[" + spelling(version) + "]: ")
+}
+
+// If the link was the last line, it now needs an ending, which may be CRLF.
+spec fn is_relinked(before: [u8], after: [u8], version: Version, was_last: Bool) -> Bool {
+  any start in 0..before.size {
+    any end in start..before.size {
+      relinked = before[..start] + spelling(version) + before[end..]
+      is_link(before, start, end) and (after == relinked or was_last and after == relinked + "\r")
+    }
+  }
+}
+
+// Whether the line is an Unreleased link, whose version runs from `start` to `end`.
+spec fn is_link(line: [u8], start: Int, end: Int) -> Bool {
+  0 <= start <= end <= line.size
+    and unmarked(line[..start]).starts_with_no_case_ascii("[Unreleased]: ")
+    and (line[..start].ends_with("/compare/") or line[..start].ends_with("/compare/v"))
+    and first_fault(line[start..end]) is none
+    and line[end..].starts_with("...HEAD")
 }

@@ -27,6 +27,13 @@ pub proof fn parsed_version_reads_back(text: Str) {
   }
 }
 
+pub proof fn spelling_is_one_word(version: Version) {
+  claim not spelling(version).has('\n') and not spelling(version).has(' ')
+
+  joined_has_no_space(version.pre_release)
+  joined_has_no_space(version.build)
+}
+
 proof fn spelling_cuts_apart(version: Version) {
   spec numbers = numbers_spelling(version)
   spec release = numbers + suffix('-', version.pre_release)
@@ -65,4 +72,9 @@ proof fn identifiers_split_apart(identifiers: [[u8]]) {
 proof fn joined_has_no_plus(identifiers: [[u8]]) {
   require every identifier in identifiers { fits_identifier_grammar(identifier) }
   claim not identifiers.join(".").has('+')
+}
+
+proof fn joined_has_no_space(identifiers: [[u8]]) {
+  require every identifier in identifiers { fits_identifier_grammar(identifier) }
+  claim not identifiers.join(".").has('\n') and not identifiers.join(".").has(' ')
 }
