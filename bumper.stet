@@ -10,7 +10,10 @@ part cutting
 
 import time
 import ./changelog { decides, most_serious_kind }
-import ./lines { classify, is_above_headings }
+import ./lines {
+  classify, has_unreleased_entry, is_above_headings, is_first_section, is_heading_of,
+  is_last_version, is_last_version_at, is_outside_code,
+}
 import ./reading { read_outline }
 import ./version {
   fits_identifier_grammar, identifiers_are_lower, is_digits, is_identifier, is_lower, is_numeric,

@@ -17,6 +17,15 @@ pub fn cut_release(text: Str, date: Str, channel: Str? = none, build: Str? = non
     is_only_release_added(before, result.text.bytes.parts('\n'), result.version, date)
   }
 
+  // With nothing unreleased, all that can be done is to take a pre-release off its channel.
+  claim if succeeds and not has_unreleased_entry(before) {
+    every last: Version {
+      if is_last_version(before, last) {
+        last.pre_release.size > 0 and if channel is some(name) { last.pre_release[0] != name }
+      }
+    }
+  }
+
   if time.Date.parse(date) is none { fail InvalidChangelog.bad_date }
 
   text_lines = text.split('\n').list()
@@ -32,6 +41,27 @@ pub fn cut_release(text: Str, date: Str, channel: Str? = none, build: Str? = non
     if not is_lower(outline.last, other) { is_lower(other, release.version) }
   } by {
     not_above_is_below(other, outline.last, release.version)
+  }
+
+  prove is_first_section(before, outline.unreleased_index)
+  prove if outline.has_unreleased_entries { has_unreleased_entry(before) }
+  prove if not outline.has_unreleased_entries {
+    any index in 0..before.size {
+      is_outside_code(before, index)
+        and is_heading_of(before[index], outline.last)
+        and lines[index] == :section(:release(outline.last))
+    }
+  }
+
+  prove every index in 0..before.size {
+    every last: Version {
+      if not outline.has_unreleased_entries and is_last_version_at(before, index, last) {
+        last == outline.last
+      }
+    }
+  } by {
+    prove lines[index] == :section(:release(last))
+    prove not is_lower(outline.last, last)
   }
 
   CutRelease {

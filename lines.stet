@@ -149,3 +149,35 @@ pub spec fn is_above_headings(lines: [[u8]], version: Version) -> Bool {
     }
   }
 }
+
+// Whether this version has a heading, and every other heading's version is lower.
+pub spec fn is_last_version(lines: [[u8]], version: Version) -> Bool {
+  any index in 0..lines.size { is_last_version_at(lines, index, version) }
+}
+
+pub spec fn is_last_version_at(lines: [[u8]], index: Int, version: Version) -> Bool {
+  0 <= index < lines.size
+    and is_outside_code(lines, index)
+    and is_heading_of(lines[index], version)
+    and every at, line in lines {
+      every other: Version {
+        if at != index and is_outside_code(lines, at) and is_heading_of(line, other) {
+          is_lower(other, version)
+        }
+      }
+    }
+}
+
+// Whether the first section has an entry.
+pub spec fn has_unreleased_entry(lines: [[u8]]) -> Bool {
+  any first in 0..lines.size {
+    any index in first + 1..lines.size {
+      is_first_section(lines, first)
+        and is_outside_code(lines, index)
+        and is_entry(lines[index])
+        and every between in first + 1..index {
+          not (is_outside_code(lines, between) and is_section(lines[between]))
+        }
+    }
+  }
+}

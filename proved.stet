@@ -3,7 +3,9 @@
 
 must be proved
 
-import ./bumper { BuildIdentifier, Entry, Refusal, Release, Version, next }
+import ./bumper { BuildIdentifier, Entry, Refusal, Release, Version, cut_release, next }
+import ./lines { has_unreleased_entry, is_last_version }
+import ./writing { release_reads_back }
 
 // Whether a dependency on ^installed, such as ^1.4.2 or ^0.4.2, covers the other version's numbers.
 spec fn is_compatible(installed: Version, other: Version) -> Bool {
@@ -127,4 +129,33 @@ pub fn release_after_pre_releases(
   }
 
   next(last, all_entries, none, build)
+}
+
+// The new changelog has the release as its last version, and nothing unreleased. So a build that's
+// run again, on any day and with any build metadata, can't release the same changes twice.
+pub proof fn release_is_never_cut_twice(
+  text: Str,
+  date: Str,
+  channel: Str?,
+  build: Str?,
+  later_date: Str,
+  later_build: Str?,
+) {
+  claim if cut_release(text, date, channel, build) returns release {
+    after = release.text.bytes.parts('\n')
+    is_last_version(after, release.version) and not has_unreleased_entry(after)
+  }
+
+  claim if cut_release(text, date, channel, build) returns release {
+    cut_release(release.text, later_date, channel, later_build) fails _
+  }
+
+  if cut_release(text, date, channel, build) returns release {
+    release_reads_back(
+      text.bytes.parts('\n'),
+      release.text.bytes.parts('\n'),
+      release.version,
+      date,
+    )
+  }
 }

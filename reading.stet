@@ -2,7 +2,7 @@
 
 import ./changelog { Entry, Kind }
 import ./lines { Line, is_marked_breaking }
-import ./version { Version, is_lower, precedence_is_transitive }
+import ./version { Version, is_lower, not_above_is_below, precedence_is_transitive }
 
 // The number in a case is that of the line at fault, counting from 1.
 pub type InvalidChangelog =
@@ -61,15 +61,36 @@ pub fn read_outline(lines: [Line]) -> Outline fails InvalidChangelog {
     }
   }
 
+  claim if succeeds {
+    result.has_unreleased_entries == is_entry_in_section(lines, result.unreleased_index)
+  }
+
+  // Without an unreleased entry, only a pre-release can have entries that count.
+  claim if succeeds and result.changes.entries.size > 0 and not result.has_unreleased_entries {
+    result.last.pre_release.size > 0
+      and any line in lines { line == :section(:release(result.last)) }
+  }
+
   unreleased_index = lines.find_where(line => line is :section(_)) else fail :no_section
   check_code_blocks(lines)
   check_headings(lines, unreleased_index)
 
+  last = greatest_version(lines) else Version { major: 0, minor: 0, patch: 0 }
   last_stable = greatest_version(lines, is_stable_only: true)
+  prove every other: Version {
+    if last_stable is some(stable) and is_lower(stable, other) {
+      is_lower(stable, last) or is_lower(last, other)
+    }
+  } by {
+    if last_stable is some(stable) and is_lower(stable, other) {
+      not_above_is_below(last, stable, other)
+    }
+  }
+
   Outline {
     unreleased_index,
-    has_unreleased_entries: section_has_entry(lines[unreleased_index + 1..]),
-    last: greatest_version(lines) else Version { major: 0, minor: 0, patch: 0 },
+    has_unreleased_entries: section_has_entry(lines, unreleased_index),
+    last,
     changes: read_changes(lines, last_stable),
   }
 }
@@ -86,6 +107,12 @@ fn check_code_blocks(lines: [Line]) fails InvalidChangelog {
 }
 
 fn check_headings(lines: [Line], first_index: Size) fails InvalidChangelog {
+  claim if succeeds {
+    every index, line in lines {
+      if index != first_index and line is :section(heading) { heading is :release(_) }
+    }
+  }
+
   for index, line in lines {
     :section(heading) = line else continue
     fits = if index == first_index { heading is :unreleased } else { heading is :release(_) }
@@ -121,7 +148,9 @@ fn greatest_version(lines: [Line], is_stable_only: Bool = false) -> Version? {
 fn read_changes(lines: [Line], last_stable: Version?) -> Changes fails InvalidChangelog {
   claim if succeeds { result.line_numbers.size == result.entries.size }
   claim if succeeds and result.entries.size > 0 {
-    any index in 0..lines.size - 1 { lines[index] is :section(_) }
+    any index in 0..lines.size {
+      counts(lines[index], last_stable) and is_entry_in_section(lines, index)
+    }
   }
 
   var changes = Changes { entries: [], line_numbers: [] }
@@ -129,11 +158,16 @@ fn read_changes(lines: [Line], last_stable: Version?) -> Changes fails InvalidCh
   for index, line in lines {
     invariant changes.line_numbers.size == changes.entries.size
     invariant if is_counted {
-      any above in 0..index { lines[above] is :section(_) }
+      any above in 0..index {
+        counts(lines[above], last_stable)
+          and every at in above + 1..index { lines[at] is not :section(_) }
+      }
     }
 
     invariant if changes.entries.size > 0 {
-      any above in 0..index - 1 { lines[above] is :section(_) }
+      any above in 0..index {
+        counts(lines[above], last_stable) and is_entry_in_section(lines, above)
+      }
     }
 
     line_number = index + 1
@@ -168,8 +202,11 @@ fn read_changes(lines: [Line], last_stable: Version?) -> Changes fails InvalidCh
   changes
 }
 
-fn section_has_entry(below_heading: [Line]) -> Bool {
-  below_heading.first_where(line => line is :section(_) | :entry(_)) is some(:entry(_))
+fn section_has_entry(lines: [Line], heading_index: Size) -> Bool {
+  require heading_index < lines.size
+  claim result == is_entry_in_section(lines, heading_index)
+
+  lines[heading_index + 1..].first_where(line => line is :section(_) | :entry(_)) is some(:entry(_))
 }
 
 fn group_has_only_text(below_heading: [Line]) -> Bool {
@@ -196,4 +233,18 @@ spec fn is_greatest(greatest: Version?, lines: [Line], is_stable_only: Bool) -> 
         greatest is some(found) and not is_lower(found, version)
       }
     }
+}
+
+spec fn counts(line: Line, last_stable: Version?) -> Bool {
+  line is :section(heading)
+    and if heading is :release(version) and last_stable is some(stable) {
+      is_lower(stable, version)
+    }
+}
+
+pub spec fn is_entry_in_section(lines: [Line], heading_index: Int) -> Bool {
+  0 <= heading_index and any index in heading_index + 1..lines.size {
+    lines[index] is :entry(_)
+      and every at in heading_index + 1..index { lines[at] is not :section(_) }
+  }
 }

@@ -3,10 +3,11 @@
 part proofs/writing
 
 import ./lines {
-  Line, content_of, describes, is_fence, is_first_section, is_heading_of, is_outside_code,
+  Line, content_of, has_unreleased_entry, is_above_headings, is_entry, is_last_version,
+  is_last_version_at, describes, is_fence, is_first_section, is_heading_of, is_outside_code,
   is_section, is_unreleased_label, unmarked, without_mark,
 }
-import ./version { Version, first_fault, spelling, spelling_is_one_word }
+import ./version { Version, first_fault, is_lower, spelling, spelling_is_one_word }
 
 // The line `[Unreleased]: URL/compare/OLD...HEAD`, in pieces that keep its spelling. OLD is
 // `tag_prefix` and then `version`.
