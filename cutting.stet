@@ -43,6 +43,7 @@ pub fn cut_release(text: Str, date: Str, channel: Str? = none, build: Str? = non
     not_above_is_below(other, outline.last, release.version)
   }
 
+  // The outline agrees with how the claims read the text.
   prove is_first_section(before, outline.unreleased_index)
   prove if outline.has_unreleased_entries { has_unreleased_entry(before) }
   prove if not outline.has_unreleased_entries {
@@ -59,9 +60,6 @@ pub fn cut_release(text: Str, date: Str, channel: Str? = none, build: Str? = non
         last == outline.last
       }
     }
-  } by {
-    prove lines[index] == :section(:release(last))
-    prove not is_lower(outline.last, last)
   }
 
   CutRelease {

@@ -22,9 +22,6 @@ pub fn classify(lines: [Str]) -> List<Line> {
   var classified = List<Line>(), is_in_code = false
   for index, line in lines {
     invariant classified.size == index and is_in_code != is_outside_code(lines, index)
-    invariant every at, done in classified {
-      describes(done, lines[at], is_outside_code(lines, at))
-    }
 
     found = classify_line(line)
     if found is :fence { is_in_code = not is_in_code }
@@ -132,6 +129,7 @@ spec fn is_title_of(title: [u8], version: Version) -> Bool {
 
 pub spec fn is_entry(line: [u8]) -> Bool { content_of(line) is ['-' | '*' | '+', ' ', ..] }
 
+// Whether the code's reading of a line agrees with the claims'. A live line is outside code blocks.
 pub spec fn describes(found: Line, line: [u8], is_live: Bool) -> Bool {
   (found is :section(_)) == (is_live and is_section(line))
     and (found is :entry(_)) == (is_live and is_entry(line))

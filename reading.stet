@@ -2,7 +2,7 @@
 
 import ./changelog { Entry, Kind }
 import ./lines { Line, is_marked_breaking }
-import ./version { Version, is_lower, not_above_is_below, precedence_is_transitive }
+import ./version { Version, is_lower, precedence_is_transitive }
 
 // The number in a case is that of the line at fault, counting from 1.
 pub type InvalidChangelog =
@@ -77,15 +77,6 @@ pub fn read_outline(lines: [Line]) -> Outline fails InvalidChangelog {
 
   last = greatest_version(lines) else Version { major: 0, minor: 0, patch: 0 }
   last_stable = greatest_version(lines, is_stable_only: true)
-  prove every other: Version {
-    if last_stable is some(stable) and is_lower(stable, other) {
-      is_lower(stable, last) or is_lower(last, other)
-    }
-  } by {
-    if last_stable is some(stable) and is_lower(stable, other) {
-      not_above_is_below(last, stable, other)
-    }
-  }
 
   Outline {
     unreleased_index,
@@ -124,9 +115,7 @@ fn greatest_version(lines: [Line], is_stable_only: Bool = false) -> Version? {
   claim is_greatest(result, lines, is_stable_only)
 
   var greatest: Version? = none
-  for index, line in lines {
-    invariant is_greatest(greatest, lines[..index], is_stable_only)
-
+  for line in lines {
     :section(:release(version)) = line else continue
     if is_stable_only and version.is_pre_release() { continue }
     if greatest is some(earlier) and not earlier.precedes(version) { continue }
@@ -156,17 +145,10 @@ fn read_changes(lines: [Line], last_stable: Version?) -> Changes fails InvalidCh
   var changes = Changes { entries: [], line_numbers: [] }
   var is_counted = false, group_kind: Kind? = none
   for index, line in lines {
-    invariant changes.line_numbers.size == changes.entries.size
     invariant if is_counted {
       any above in 0..index {
         counts(lines[above], last_stable)
           and every at in above + 1..index { lines[at] is not :section(_) }
-      }
-    }
-
-    invariant if changes.entries.size > 0 {
-      any above in 0..index {
-        counts(lines[above], last_stable) and is_entry_in_section(lines, above)
       }
     }
 

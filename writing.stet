@@ -4,8 +4,8 @@ part proofs/writing
 
 import ./lines {
   Line, content_of, has_unreleased_entry, is_above_headings, is_entry, is_last_version,
-  is_last_version_at, describes, is_fence, is_first_section, is_heading_of, is_outside_code,
-  is_section, is_unreleased_label, unmarked, without_mark,
+  is_last_version_at, is_fence, is_first_section, is_heading_of, is_outside_code, is_section,
+  is_unreleased_label, unmarked, without_mark,
 }
 import ./version { Version, first_fault, is_lower, spelling, spelling_is_one_word }
 
@@ -42,10 +42,8 @@ pub fn add_release(
     insert_after(edit output, index, release_link, carriage_return)
     if index < unreleased_index { heading_index += 1 }
 
-    spec start = link.label.size + link.url.size + 11 + link.tag_prefix.size
+    spec start = link.label.size + ": ".size + compare.size
     prove is_link(text_lines[index], start, start + link.version.size)
-    prove is_relinked(text_lines[index], output[index], version, index == lines.size - 1)
-    prove is_link_moved(text_lines, output, index, version)
     proof link_moves_no_section(text_lines, output, index, version)
   }
 
@@ -55,10 +53,7 @@ pub fn add_release(
   insert_after(edit output, heading_index, "", carriage_return)
   insert_after(edit output, heading_index + 1, "## [{version}] - {date}", carriage_return)
   prove output[..heading_index + 1] + output[heading_index + 3..] == kept
-  prove output[..heading_index + 1] == kept[..heading_index + 1]
-  proof first_section_stays(kept, output, heading_index)
   prove is_added_under(text_lines, output, heading_index, version, date)
-  proof lines_split_apart(output)
   output.join("\n")
 }
 

@@ -28,6 +28,7 @@ pub proof fn exactly_one_comes_first(a: Version, b: Version) {
   identifier_order_is_total(a.pre_release, b.pre_release)
 }
 
+// What's above the last version is above everything that the last version isn't below.
 pub proof fn not_above_is_below(other: Version, last: Version, next: Version) {
   require is_lower(last, next)
   claim is_lower(last, other) or is_lower(other, next)

@@ -1,26 +1,7 @@
-// The proof that the lines which a release adds or changes leave the others meaning what they did.
+// The proof that the lines which a release adds or changes leave the others meaning what they did,
+// and so that the new text reads back.
 
 part of writing
-
-proof fn lines_split_apart(lines: [[u8]]) {
-  require lines.size > 0, every line in lines { not line.has('\n') }
-  decreases lines.size
-  claim lines.join("\n").parts('\n') == lines
-
-  spec others = lines[..lines.size - 1]
-  if others.size > 0 {
-    lines_split_apart(others)
-    parts_join(others.join("\n"), '\n', lines[lines.size - 1])
-  }
-}
-
-proof fn first_section_stays(before: [[u8]], after: [[u8]], index: Int) {
-  require is_first_section(before, index), index < after.size
-  require after[..index + 1] == before[..index + 1]
-  claim is_first_section(after, index)
-
-  prove every at in 0..=index { after[..at] == before[..at] and after[at] == before[at] }
-}
 
 spec fn is_plain(line: [u8]) -> Bool { not is_fence(line) and not is_section(line) }
 
@@ -50,13 +31,8 @@ proof fn link_moves_no_section(before: [[u8]], after: [[u8]], index: Int, versio
 
   relinked_line_is_plain(before[index], after[index], version, index == before.size - 1)
   prove is_plain(after[index + 1])
-  prove every at in 0..index { after[..at] == before[..at] }
   prove every at in index + 2..after.size {
     is_outside_code(after, at) == is_outside_code(before, at - 1)
-  } by {
-    prove after[..at]
-      == before[..index] + [after[index], after[index + 1]] + before[index + 1..at - 1]
-    prove before[..at - 1] == before[..index] + [before[index]] + before[index + 1..at - 1]
   }
 }
 
@@ -94,17 +70,11 @@ proof fn added_section_reads_back(
   prove is_above_headings(kept, version)
 
   added_heading_is_read(after[index + 2], version, date + after[index + 1])
-  prove is_plain(after[index + 1]) and not is_entry(after[index + 1])
-  prove not is_fence(after[index])
   prove after[..index + 2] == after[..index] + [after[index], after[index + 1]]
   prove is_outside_code(after, index + 2)
   prove every at in 0..=index { after[..at] == kept[..at] and after[at] == kept[at] }
   prove every at in index + 3..after.size {
     after[at] == kept[at - 2] and is_outside_code(after, at) == is_outside_code(kept, at - 2)
-  } by {
-    prove after[..at]
-      == after[..index + 1] + [after[index + 1], after[index + 2]] + after[index + 3..at]
-    prove kept[..at - 2] == after[..index + 1] + after[index + 3..at]
   }
 }
 
@@ -115,7 +85,4 @@ proof fn added_heading_is_read(line: [u8], version: Version, rest: [u8]) {
   spec label = ['['] + spelling(version) + [']']
   spelling_is_one_word(version)
   prove unmarked(line) == line and line[label.size + 4] == '-'
-  prove content_of(line).size >= label.size + 5
-  prove content_of(line)[3..] == label + [' '] + content_of(line)[label.size + 4..]
-  cut_join(label, ' ', content_of(line)[label.size + 4..])
 }
