@@ -130,7 +130,7 @@ The build metadata is whatever follows the first `+`, and the pre-release is wha
 If a text has several faults, `not_three_numbers` comes first. Otherwise the leftmost faulty part is reported, in the order major, minor, patch, pre-release and build metadata. A number that's both malformed and too large is a `bad_number`.
 
 ## What's proved
-These hold for every input:
+These hold for every input. "The next version" and "a release" are what `next` returns, unless `cut_release` is named.
 - The next version is greater than the last. Its numbers, its counter and the deciding entry follow the rules above, and it's refused in just the cases that are listed.
 - `precedes` is the standard's precedence. It's transitive and ignores build metadata, and of two versions that differ in anything else, exactly one comes first.
 - Any version parses back from its text. Any text that parses is printed back unchanged.
@@ -138,6 +138,9 @@ These hold for every input:
 - The next version has exactly the build metadata that was asked for, and none otherwise. The last version's metadata has no effect on the answer, or on a refusal.
 - After a breaking change, neither that release nor a later one has the major number of an earlier stable version (or below 1.0.0, its major and minor numbers). After a feature, none of them is a patch of such a version. Fixes and internal changes never raise the major or minor number, and a major number of 0 stays 0.
 - However many pre-releases are made or refused on the way, a final release that's given all of their entries is the one that would have been made without them, or gets the same refusal. A pre-release's own entries make it final under the same numbers, unless they're all internal.
+- `cut_release` keeps every line of your changelog, in order and with its ending. It adds a blank line and the release's heading under the first section's heading. Beyond that, it can only replace the version in one Unreleased link and add a line after it, which gives that link a line ending if it had none.
+- The version that `cut_release` returns is greater than every version in the headings.
+- In its new text, that version's heading is the greatest and Unreleased has no entries. Another call on that text with the same channel is refused, whatever its date and build metadata.
 - No call panics or runs forever, short of running out of memory.
 
 The proofs stop at these points:
@@ -146,10 +149,12 @@ The proofs stop at these points:
 - They assume that Stet's standard library does what it claims, and they don't limit time or memory.
 
 These are only tested:
-- The wording of each `Refusal` and `InvalidVersion`, that a misspelled part's message names the rule that it broke, and that an uncaught one reaches the build's log.
+- That `cut_release` finds the right entries, kinds and line numbers, and gives the version that `next` gives for them. Generated changelogs are compared with a simple model.
+- When `cut_release` is refused and why, which link it picks, what the added link says and how the added lines end.
+- The wording of each `Refusal`, `InvalidVersion` and `InvalidChangelog`, that a misspelled part's message names the rule that it broke, and that an uncaught one reaches the build's log.
 - The words that `Kind.from_name` reads.
 - That each step in a history of pre-releases and releases gets the version that a simple model gives.
-- That this page's example and the versions in its tables give what's shown, in a project that has added the package.
-- That a million entries, and a version with a million identifiers, are handled without a timeout.
+- That this page's examples, and the versions and groups in its tables, give what's shown, in a project that has added the package.
+- That a million entries, and a version with a million identifiers, are handled without a timeout, and that a changelog of 340,000 lines is cut within five seconds.
 
 One rule is checked at run time. If you build or edit a `Version` by its fields and not by parsing, a negative number or a malformed identifier is a mistake in your code, which panics if the compiler doesn't catch it.
