@@ -24,7 +24,7 @@
 - A pre-release that another tool made is continued by its first two identifiers. On the channel `rc`, 1.0.0-rc is followed by 1.0.0-rc.1, and 1.0.0-rc.3.linux by 1.0.0-rc.4. After 1.0.0-rc.final or 1.0.0-rc1 that channel is refused, since rc.1 is lower.
 - Below 1.0.0, a breaking change is named as the deciding entry ahead of a feature, though both give the same version.
 - Empty build metadata or an empty channel is refused, and isn't taken to mean none.
-- If several refusals apply, the first in README.md's table is the one that's reported.
+- If several kinds of `Refusal` apply, the first in README.md's table of them is the one that's reported.
 - A release's date is written as YYYY-MM-DD, and any other spelling is refused as an impossible date. It isn't compared with today or with the changelog's other dates.
 - In a changelog, any ASCII whitespace at the end of a line is ignored, as spaces are, and so is a byte order mark at its start. Both are kept in the new text.
 - A heading has just one space after its `##` or `###`. With more, it doesn't fit or is an unknown group.
