@@ -1,11 +1,12 @@
 # Notes
 
 ## Open questions about the spec
-1. **What is "text" in a group that has no entry?** It's taken to be any line that isn't blank. That includes an indented line, so that an indented bullet under `### Removed` is refused and doesn't go out as a patch. It also includes a code block, a comment, and the links at the foot of the file if they follow an empty group in a section that counts. The other way is to pass over comments and links.
+1. **Which targets "can't be used"?** It's taken to be just those that would break rule 1 or 2 below. So after 1.4.2, the target 1.4.2 is refused, and so is 1.5.0 with a breaking entry, or 1.4.4 with a feature. A target doesn't lift rule 5 either: internal entries alone can't make 1.0.0.
+2. **Should `next` be told the last stable version too?** After 3.2.0-rc.1 it can't tell whether anyone is on 3.1.0, so with a breaking entry it refuses the target 3.2.0, even if the last stable version was 1.4.2. `cut_release` finds 1.4.2 in the headings, and allows it. If no heading is stable, the changelog may have been begun late, so it refuses as `next` does.
 
 ## Rules that must always hold
 1. The next version is always greater than the last one, whatever build metadata either has.
-2. If I'm on a stable version, a breaking change never reaches me as a compatible upgrade, and a feature never as a patch. Below 1.0.0, a breaking change raises only the minor number.
+2. If I'm on a stable version, a breaking change never reaches me as a compatible upgrade, and a feature never as a patch. That holds with any target. Below 1.0.0, a breaking change raises only the minor number, unless I give a target.
 3. A version that I parse, print and parse again is the same version.
 4. The next version has only the build metadata that I asked for, and never the last one's.
 5. Internal changes alone never make a release, unless I ask for a pre-release.
@@ -14,6 +15,8 @@
 8. Cutting a release never loses, reorders or alters a line of my changelog, apart from the version in the Unreleased link.
 9. The version that's cut is greater than every version in my changelog's headings.
 10. The new text reads back with that version as the last and no unreleased entries, so repeating the call on it is refused.
+11. When I give a target, I get a release with exactly those numbers or a refusal, and never other numbers.
+12. A target applies to that one call, and without one the entries alone choose the numbers.
 
 ## Other rules
 - A pre-release of 0.0.0, such as the placeholder 0.0.0-development, is followed by 0.0.0 even after a breaking change.
@@ -23,7 +26,8 @@
 - A kind's name has to match exactly, so `Fix` and `feat` aren't kinds.
 - A pre-release that another tool made is continued by its first two identifiers. On the channel `rc`, 1.0.0-rc is followed by 1.0.0-rc.1, and 1.0.0-rc.3.linux by 1.0.0-rc.4. After 1.0.0-rc.final or 1.0.0-rc1 that channel is refused, since rc.1 is lower.
 - Below 1.0.0, a breaking change is named as the deciding entry ahead of a feature, though both give the same version.
-- Empty build metadata or an empty channel is refused, and isn't taken to mean none.
+- Empty build metadata, an empty channel or an empty target is refused, and isn't taken to mean none.
+- A target can be used where the entries' own numbers would be too large, as 2.0.0 can for a fix after 1.4.9223372036854775807.
 - If several kinds of `Refusal` apply, the first in README.md's table of them is the one that's reported.
 - A release's date is written as YYYY-MM-DD, and any other spelling is refused as an impossible date. It isn't compared with today or with the changelog's other dates.
 - In a changelog, any ASCII whitespace at the end of a line is ignored, as spaces are, and so is a byte order mark at its start. Both are kept in the new text.
