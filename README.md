@@ -25,7 +25,7 @@ demo/main.stet is a longer example, which handles refusals and goes through a se
 
 | Call | What it does |
 |-|-|
-| `next(last, entries, channel, build)` | Returns a `Release`, with the `version`, the entry that it was `decided_by` and that `entry_index`, or fails with a `Refusal`. The last two arguments are optional. |
+| `next(last, entries, channel, build, target)` | Returns a `Release`, with the `version`, the entry that it was `decided_by` and that `entry_index`, or fails with a `Refusal`. The last three arguments are optional. |
 | `cut_release(text, date, channel, build)` | Returns a `CutRelease`, with the `version`, the entry that it was `decided_by`, that entry's `line_number` in the given text (from 1) and the new `text`. It fails with an `InvalidChangelog` or a `Refusal`. The last two arguments are optional. |
 | `Version.parse(text)` | Reads a version, or fails with an `InvalidVersion`. `"{version}"` prints one. |
 | `a.precedes(b)` | Says whether `a` is lower than `b`, ignoring build metadata. `==` doesn't ignore it. |
@@ -52,8 +52,11 @@ To make a pre-release final when nothing new has changed, pass all the entries s
 |-|-|
 | `bad_channel` | The channel isn't one word of ASCII letters, digits and hyphens, or is only digits. |
 | `bad_build` | The build metadata isn't ASCII letters, digits and hyphens, with single dots between them. |
-| `no_entries` | There are no entries, with or without a channel. |
+| `bad_target` | The target isn't three numbers alone, spelled as in a version. |
+| `no_entries` | There are no entries, with or without a channel or a target. |
 | `only_internal` | Every entry is internal, and there's no channel. |
+| `target_not_above_last` | The target isn't above the last version. 1.0.0 is above 1.0.0-rc.1. |
+| `target_hides_change` | The target is lower than the numbers that the entries would give, so a breaking change could go out as a compatible upgrade, or a feature as a patch. |
 | `number_too_large` | A number or the counter would pass 2^63 - 1. |
 | `channel_goes_backward` | The new pre-release would be lower than the last, as with `beta` after 1.5.0-rc.1. Channels sort in ASCII order. |
 

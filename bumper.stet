@@ -36,8 +36,11 @@ pub data Release { version: Version, decided_by: Entry, entry_index: Size }
 pub type Refusal =
   | bad_channel
   | bad_build
+  | bad_target
   | no_entries
   | only_internal
+  | target_not_above_last
+  | target_hides_change
   | number_too_large
   | channel_goes_backward
 
@@ -47,8 +50,15 @@ Refusal is Shown {
       :bad_channel =>
         "a channel must be one word of ASCII letters, digits or hyphens, and not just digits"
       :bad_build => InvalidVersion.bad_build.text()
+      :bad_target =>
+        "a target must be three numbers alone, as in 1.0.0, in ASCII digits with no leading zero, "
+          + "and none can be more than {Int.max_value()}"
       :no_entries => "there are no changelog entries to release"
       :only_internal => "internal changes alone can only make a pre-release"
+      :target_not_above_last => "that target wouldn't give a version above the last one"
+      :target_hides_change =>
+        "that target could send out a breaking change as a compatible upgrade, or a feature as a "
+          + "patch"
       :number_too_large => "the next version would need a number above {Int.max_value()}"
       :channel_goes_backward => "starting that channel would give a version below the last one"
     }
@@ -57,8 +67,14 @@ Refusal is Shown {
 
 // Returns the release that follows `last`, given the changelog entries that are new since then.
 // With a channel, such as "rc", it's a pre-release. `build` is its build metadata, without the +.
-pub fn next(last: Version, entries: [Entry], channel: Str? = none, build: Str? = none) -> Release
-    fails Refusal {
+// With a target, such as "1.0.0", it has those numbers in place of the ones that the entries give.
+pub fn next(
+  last: Version,
+  entries: [Entry],
+  channel: Str? = none,
+  build: Str? = none,
+  target: Str? = none,
+) -> Release fails Refusal {
   spec due = due_numbers(last, most_serious_kind(entries))
 
   claim if succeeds { last.precedes(result.version) }
@@ -112,11 +128,20 @@ pub fn next(last: Version, entries: [Entry], channel: Str? = none, build: Str? =
     []
   }
 
+  chosen: Version? = if target is some(text) { parse_target(text) } else { none }
+
   entry_index = changelog.find_deciding(entries) else fail :no_entries
   decided_by = entries[entry_index]
   if decided_by.kind == :internal and channel is none { fail :only_internal }
 
-  var version = raise(last, place_to_raise(decided_by.kind, last.major))
+  var version = if chosen is some(numbers) {
+    if not last.precedes(numbers) { fail :target_not_above_last }
+    if hides_change(last, numbers, decided_by.kind) { fail :target_hides_change }
+    numbers
+  } else {
+    raise(last, place_to_raise(decided_by.kind, last.major))
+  }
+
   if channel is some(name) {
     counter = if version.has_same_numbers(last) {
       next_counter(last.pre_release, name)
@@ -160,6 +185,23 @@ fn is_already_raised(last: Version, place: Place) -> Bool {
     :major => last.minor == 0 and last.patch == 0
     :minor => last.patch == 0
     :patch => true
+  }
+}
+
+fn parse_target(text: Str) -> Version fails Refusal {
+  target = Version.parse(text) catch _ { fail :bad_target }
+  if target.is_pre_release() or not target.build.is_empty() { fail :bad_target }
+  target
+}
+
+// Whether a target above `earlier` is too small a step for this kind of change. It isn't compared
+// with what `raise` returns, since that can overflow where the target is fine.
+fn hides_change(earlier: Version, target: Version, kind: Kind) -> Bool {
+  place = place_to_raise(kind, earlier.major)
+  not is_already_raised(earlier, place) and match place {
+    :major => target.major == earlier.major
+    :minor => target.major == earlier.major and target.minor == earlier.minor
+    :patch => false
   }
 }
 

@@ -4,8 +4,14 @@ fn entries_of(kinds: [Kind]) -> List<Entry> {
   kinds.map(kind => Entry { kind, summary: kind.name })
 }
 
-fn after(last: Str, kinds: [Kind], channel: Str? = none, build: Str? = none) -> Text {
-  next(Version.parse(last), entries_of(kinds), channel, build).version.text()
+fn after(
+  last: Str,
+  kinds: [Kind],
+  channel: Str? = none,
+  build: Str? = none,
+  target: Str? = none,
+) -> Text {
+  next(Version.parse(last), entries_of(kinds), channel, build, target).version.text()
 }
 
 test "the most serious entry raises its number, and zeroes the later ones" {
@@ -138,6 +144,93 @@ test "malformed build metadata is refused" {
   expect after("1.4.2", [:fix], build: each("", "+a", "a.", "a..b", "a/b")) fails Refusal.bad_build
 }
 
+test "a target takes a project to 1.0.0, and the same entry decides" {
+  last = Version.parse("0.9.3")
+  stable = next(last, entries_of([:fix, :feature]), target: "1.0.0")
+  expect stable.version.text() == "1.0.0" and stable.entry_index == 1
+  expect after("0.9.3", [:fix, :feature]) == "0.10.0"
+
+  breaking = next(last, entries_of([:fix, :feature, :breaking]), target: "1.0.0")
+  expect breaking.version.text() == "1.0.0" and breaking.entry_index == 2
+}
+
+test "a target is reached by way of release candidates" {
+  expect after("0.9.3", [:feature], "rc", "ci.7", "1.0.0") == "1.0.0-rc.1+ci.7"
+  expect after("1.0.0-rc.1+ci.7", [:fix], "rc", target: "1.0.0") == "1.0.0-rc.2"
+  expect after("1.0.0-rc.2", [:fix], target: each(none, "1.0.0")) == "1.0.0"
+}
+
+test "a target's new numbers restart the counter, and the same ones can't go to a lower channel" {
+  expect after("0.10.0-rc.2", [:fix], "rc", target: "1.0.0") == "1.0.0-rc.1"
+  expect after("0.10.0-rc.2", [:fix], "beta", target: "1.0.0") == "1.0.0-beta.1"
+  expect after("1.0.0-rc.2", [:fix], "beta", target: "1.0.0") fails Refusal.channel_goes_backward
+}
+
+test "a target can skip numbers" {
+  target = each("1.4.4", "3.2.0", "1.4.3")
+  expect after("1.4.2+ci.88", [:fix], target: target) == target
+}
+
+test "a target can be used where the entries' own numbers would be too large" {
+  expect after("1.4.{largest}", [:fix], target: "1.5.0") == "1.5.0"
+  expect after("0.{largest}.0", [each(Kind.breaking, :feature)], target: "1.0.0") == "1.0.0"
+  expect after("1.4.2", [:fix], target: "{largest}.0.0") == "{largest}.0.0"
+}
+
+test "a target is three numbers alone" {
+  target = each(
+    "v1.0.0",
+    "1.0",
+    "1.00.0",
+    "1.0.0-rc.1",
+    "1.0.0+ci.7",
+    "9223372036854775808.0.0",
+    "",
+    "1.0.0\n",
+  )
+  expect after("0.9.3", [:fix], target: target) fails Refusal.bad_target
+}
+
+test "a misspelled target is reported after bad build metadata, and before having no entries" {
+  expect after("0.9.3", [], target: "1.0") fails Refusal.bad_target
+  expect after("0.9.3", [], build: "a..b", target: "1.0") fails Refusal.bad_build
+  expect after("0.9.3", [], target: "1.0.0") fails Refusal.no_entries
+}
+
+test "a target can't repeat a version or go back" {
+  (last, target) =
+    each(("1.4.2", "1.4.2"), ("1.4.2+ci.88", "1.4.2"), ("1.4.2", "0.9.9"), ("2.0.0-rc.1", "1.9.0"))
+  expect after(
+    last,
+    [each(Kind.breaking, :fix)],
+    each(none, "rc"),
+    target: target,
+  ) fails Refusal.target_not_above_last
+}
+
+test "a target can't make a breaking change compatible, or a feature a patch" {
+  (last, kind, too_low, lowest) = each(
+    ("1.4.2", Kind.breaking, "1.99.0", "2.0.0"),
+    ("1.4.2", Kind.feature, "1.4.99", "1.5.0"),
+    ("0.9.3", Kind.breaking, "0.9.4", "0.10.0"),
+    ("1.5.0-rc.1", Kind.breaking, "1.5.0", "2.0.0"),
+    ("1.4.3-rc.1", Kind.feature, "1.4.3", "1.5.0"),
+  )
+
+  expect after(
+    last,
+    [:fix, kind],
+    each(none, "rc"),
+    target: too_low,
+  ) fails Refusal.target_hides_change
+  expect after(last, [:fix, kind], target: lowest) == lowest
+}
+
+test "a target doesn't make a release of internal changes alone" {
+  expect after("0.9.3", [:internal], target: "1.0.0") fails Refusal.only_internal
+  expect after("0.9.3", [:internal], "rc", target: "1.0.0") == "1.0.0-rc.1"
+}
+
 // A build log shows these. The match has no `else`, so a new refusal has to be added here.
 test "each refusal has a message that says what was wrong" {
   refusal = each(Refusal.all)
@@ -146,8 +239,15 @@ test "each refusal has a message that says what was wrong" {
       "a channel must be one word of ASCII letters, digits or hyphens, and not just digits"
     :bad_build =>
       "build metadata must be ASCII letters, digits or hyphens with single dots between them"
+    :bad_target =>
+      "a target must be three numbers alone, as in 1.0.0, in ASCII digits with no leading zero, "
+        + "and none can be more than 9223372036854775807"
     :no_entries => "there are no changelog entries to release"
     :only_internal => "internal changes alone can only make a pre-release"
+    :target_not_above_last => "that target wouldn't give a version above the last one"
+    :target_hides_change =>
+      "that target could send out a breaking change as a compatible upgrade, or a feature as a "
+        + "patch"
     :number_too_large => "the next version would need a number above 9223372036854775807"
     :channel_goes_backward => "starting that channel would give a version below the last one"
   }
