@@ -26,7 +26,7 @@ demo/main.stet is a longer example, which handles refusals and goes through a se
 | Call | What it does |
 |-|-|
 | `next(last, entries, channel, build, target)` | Returns a `Release`, with the `version`, the entry that it was `decided_by` and that `entry_index`, or fails with a `Refusal`. The last three arguments are optional. |
-| `cut_release(text, date, channel, build)` | Returns a `CutRelease`, with the `version`, the entry that it was `decided_by`, that entry's `line_number` in the given text (from 1) and the new `text`. It fails with an `InvalidChangelog` or a `Refusal`. The last two arguments are optional. |
+| `cut_release(text, date, channel, build, target)` | Returns a `CutRelease`, with the `version`, the entry that it was `decided_by`, that entry's `line_number` in the given text (from 1) and the new `text`. It fails with an `InvalidChangelog` or a `Refusal`. The last three arguments are optional. |
 | `Version.parse(text)` | Reads a version, or fails with an `InvalidVersion`. `"{version}"` prints one. |
 | `a.precedes(b)` | Says whether `a` is lower than `b`, ignoring build metadata. `==` doesn't ignore it. |
 | `Kind.from_name(word)` | Reads `breaking`, `feature`, `fix` or `internal`, or returns none. |

@@ -7,9 +7,14 @@ part of bumper
 pub data CutRelease { version: Version, decided_by: Entry, line_number: Int, text: Text }
 
 // Works out the next release from a changelog, and writes it in under a date such as "2027-01-07".
-// `channel` and `build` are as for `next`.
-pub fn cut_release(text: Str, date: Str, channel: Str? = none, build: Str? = none) -> CutRelease
-    fails InvalidChangelog | Refusal {
+// `channel`, `build` and `target` are as for `next`.
+pub fn cut_release(
+  text: Str,
+  date: Str,
+  channel: Str? = none,
+  build: Str? = none,
+  target: Str? = none,
+) -> CutRelease fails InvalidChangelog | Refusal {
   spec before = text.bytes.parts('\n')
 
   claim if succeeds { is_above_headings(before, result.version) }
@@ -33,10 +38,10 @@ pub fn cut_release(text: Str, date: Str, channel: Str? = none, build: Str? = non
   outline = read_outline(lines)
 
   // Old entries can make a pre-release final or change its channel, but can't continue it. `next`
-  // does the refusing, so that a bad channel or bad build metadata is still reported first.
+  // does the refusing, so that a misspelled argument is still reported first.
   is_repeat = not outline.has_unreleased_entries and is_on_channel(outline.last, channel)
   entries: [Entry] = if is_repeat { [] } else { outline.changes.entries }
-  release = next(outline.last, entries, channel, build)
+  release = next(outline.last, entries, channel, build, target)
   prove every other: Version {
     if not is_lower(outline.last, other) { is_lower(other, release.version) }
   } by {

@@ -1,12 +1,12 @@
 const today = "2027-01-07"
 
 // In these texts, " / " stands for a line ending.
-fn cut(text: Str, channel: Str? = none, build: Str? = none) -> CutRelease {
-  cut_release(text.replace(" / ", "\n"), today, channel, build)
+fn cut(text: Str, channel: Str? = none, build: Str? = none, target: Str? = none) -> CutRelease {
+  cut_release(text.replace(" / ", "\n"), today, channel, build, target)
 }
 
-fn decision(text: Str, channel: Str? = none) -> Text {
-  release = cut(text, channel)
+fn decision(text: Str, channel: Str? = none, target: Str? = none) -> Text {
+  release = cut(text, channel, target: target)
   "{release.version} by line {release.line_number}, {release.decided_by.kind}: "
     + release.decided_by.summary
 }
@@ -159,6 +159,60 @@ test "a bad channel or bad build metadata is reported ahead of having nothing ne
 test "an indented line decides nothing" {
   expect decision("## [Unreleased] / ### Fixed / - A /   - BREAKING: B / ## [1.4.2]")
     == "1.4.3 by line 3, fix: A"
+}
+
+test "a target goes into the heading and the links, and can't be cut twice" {
+  before = """
+    ## [Unreleased]
+    ### Changed
+    - Declare the API stable
+
+    ## [0.9.3] - 2026-11-30
+
+    [Unreleased]: https://example.org/app/compare/v0.9.3...HEAD
+    """
+
+  released = """
+    ## [Unreleased]
+
+    ## [1.0.0] - 2027-01-07
+    ### Changed
+    - Declare the API stable
+
+    ## [0.9.3] - 2026-11-30
+
+    [Unreleased]: https://example.org/app/compare/v1.0.0...HEAD
+    [1.0.0]: https://example.org/app/compare/v0.9.3...v1.0.0
+    """
+
+  expect decision(before, target: "1.0.0") == "1.0.0 by line 3, feature: Declare the API stable"
+  expect cut(before, target: "1.0.0").text == released
+  expect cut(released, target: each("1.0.0", "2.0.0")) fails Refusal.no_entries
+}
+
+test "a candidate is made final under other numbers, but isn't continued with nothing new" {
+  text = "## [Unreleased] / ## [0.10.0-rc.2] / ### Added / - Add --json / ## [0.9.3]"
+  expect decision(text, target: "1.0.0") == "1.0.0 by line 4, feature: Add --json"
+  expect cut(text, "rc", target: "1.0.0") fails Refusal.no_entries
+}
+
+test "a misspelled target is reported after a fault in the changelog, and before having nothing new" {
+  expect cut("## [Unreleased] / - A", target: "1.0") fails InvalidChangelog.entry_outside_group(2)
+  expect cut(
+    "## [Unreleased] / ## [1.0.0-rc.1] / ### Fixed / - A",
+    "rc",
+    target: "1.0",
+  ) fails Refusal.bad_target
+}
+
+test "a target has to be above every heading, wherever it stands" {
+  text = "## [Unreleased] / ### Fixed / - A / ## [1.4.3] / ## [2.0.0-beta.1] / ## [1.4.2]"
+  expect cut(text, target: each("1.4.3", "1.4.4")) fails Refusal.target_not_above_last
+}
+
+test "a target can't hide a change that's only listed under a pre-release" {
+  text = "## [Unreleased] / ### Fixed / - A / ## [1.5.0-rc.1] / ### Removed / - B / ## [1.4.2]"
+  expect cut(text, target: each("1.5.0", "1.6.0")) fails Refusal.target_hides_change
 }
 
 // The rest of this file generates changelogs from rows. The model goes by what each row is meant to
