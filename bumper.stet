@@ -121,6 +121,19 @@ pub fn next(
     succeeds
   }
 
+  release_after(last, last, entries, channel, build, target)
+}
+
+// A target must be a large enough step from `baseline` for the entries. That's the last stable
+// version where it's known. Otherwise it's `last`, which allows for any stable version below that.
+fn release_after(
+  last: Version,
+  baseline: Version,
+  entries: [Entry],
+  channel: Str?,
+  build: Str?,
+  target: Str?,
+) -> Release fails Refusal {
   if channel is some(name) and not is_channel(name) { fail :bad_channel }
   metadata: List<BuildIdentifier> = if build is some(dotted) {
     parse_build(dotted) else fail :bad_build
@@ -136,7 +149,7 @@ pub fn next(
 
   var version = if chosen is some(numbers) {
     if not last.precedes(numbers) { fail :target_not_above_last }
-    if hides_change(last, numbers, decided_by.kind) { fail :target_hides_change }
+    if hides_change(baseline, numbers, decided_by.kind) { fail :target_hides_change }
     numbers
   } else {
     raise(last, place_to_raise(decided_by.kind, last.major))
@@ -194,13 +207,13 @@ fn parse_target(text: Str) -> Version fails Refusal {
   target
 }
 
-// Whether a target above `earlier` is too small a step for this kind of change. It isn't compared
+// Whether a target above `baseline` is too small a step for this kind of change. It isn't compared
 // with what `raise` returns, since that can overflow where the target is fine.
-fn hides_change(earlier: Version, target: Version, kind: Kind) -> Bool {
-  place = place_to_raise(kind, earlier.major)
-  not is_already_raised(earlier, place) and match place {
-    :major => target.major == earlier.major
-    :minor => target.major == earlier.major and target.minor == earlier.minor
+fn hides_change(baseline: Version, target: Version, kind: Kind) -> Bool {
+  place = place_to_raise(kind, baseline.major)
+  not is_already_raised(baseline, place) and match place {
+    :major => target.major == baseline.major
+    :minor => target.major == baseline.major and target.minor == baseline.minor
     :patch => false
   }
 }

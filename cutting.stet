@@ -37,11 +37,12 @@ pub fn cut_release(
   lines = classify(text_lines)
   outline = read_outline(lines)
 
-  // Old entries can make a pre-release final or change its channel, but can't continue it. `next`
-  // does the refusing, so that a misspelled argument is still reported first.
+  // Old entries can make a pre-release final or change its channel, but can't continue it. They're
+  // left out, and not refused here, so that a misspelled argument is still reported first.
   is_repeat = not outline.has_unreleased_entries and is_on_channel(outline.last, channel)
   entries: [Entry] = if is_repeat { [] } else { outline.changes.entries }
-  release = next(outline.last, entries, channel, build, target)
+  baseline = outline.last_stable else outline.last
+  release = release_after(outline.last, baseline, entries, channel, build, target)
   prove every other: Version {
     if not is_lower(outline.last, other) { is_lower(other, release.version) }
   } by {

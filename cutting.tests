@@ -215,6 +215,23 @@ test "a target can't hide a change that's only listed under a pre-release" {
   expect cut(text, target: each("1.5.0", "1.6.0")) fails Refusal.target_hides_change
 }
 
+test "candidates for a target that skips numbers can be continued and made final" {
+  (group, target) = each(("Removed", "3.2.0"), ("Added", "1.5.1"))
+  first = cut("## [Unreleased] / ### {group} / - A / ## [1.4.2]", "rc", target: target)
+  expect first.version.text() == "{target}-rc.1"
+
+  with_fix = first.text.replace("[Unreleased]", "[Unreleased] / ### Fixed / - B")
+  second = cut(with_fix, "rc", target: target)
+  expect second.version.text() == "{target}-rc.2"
+  expect cut(second.text, target: target).version.text() == target
+}
+
+test "such a candidate's target is refused if someone could be on a compatible stable version" {
+  top = "## [Unreleased] / ## [3.2.0-rc.1] / ### Removed / - A"
+  below = each(" / ## [3.1.0]", " / ## [1.4.2] / ## [3.0.0]", "")
+  expect cut(top + below, target: "3.2.0") fails Refusal.target_hides_change
+}
+
 // The rest of this file generates changelogs from rows. The model goes by what each row is meant to
 // be, and never parses the text.
 type Digit = Int where 0 <= it <= 1

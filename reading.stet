@@ -42,6 +42,7 @@ pub data Outline {
   unreleased_index: Size,
   has_unreleased_entries: Bool,
   last: Version,
+  last_stable: Version?,
   changes: Changes,
 }
 
@@ -82,6 +83,7 @@ pub fn read_outline(lines: [Line]) -> Outline fails InvalidChangelog {
     unreleased_index,
     has_unreleased_entries: section_has_entry(lines, unreleased_index),
     last,
+    last_stable,
     changes: read_changes(lines, last_stable),
   }
 }
