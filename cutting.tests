@@ -236,6 +236,8 @@ test "such a candidate's target is refused if someone could be on a compatible s
 // be, and never parses the text.
 type Digit = Int where 0 <= it <= 1
 type Channel = beta | rc
+type TargetDigit = Int where 0 <= it <= 2
+type Target = (TargetDigit, TargetDigit, TargetDigit)
 
 type Row =
   | unreleased
@@ -300,7 +302,7 @@ fn is_section(row: Row) -> Bool { row is :unreleased | :release(_, _, _, _) }
 fn is_heading(row: Row) -> Bool { is_section(row) or row is :group(_) | :unknown_group }
 
 // Returns the release, and the line of the entry that decided it.
-fn model(rows: [Row], channel: Str?) -> (Release, Int) {
+fn model(rows: [Row], channel: Str?, target: Version?) -> (Release, Int) {
   first = rows.find_where(is_section) else fail InvalidChangelog.no_section
   for index, row in rows {
     if is_section(row) and (row is :unreleased) != (index == first) {
@@ -344,8 +346,55 @@ fn model(rows: [Row], channel: Str?) -> (Release, Int) {
     fail Refusal.no_entries
   }
 
-  release = next(last, entries, channel)
+  release = if target is some(numbers) {
+    model_target(versions, last, entries, channel, numbers)
+  } else {
+    next(last, entries, channel)
+  }
+
   (release, entry_lines[release.entry_index])
+}
+
+// A target is used unless that would harm someone, so this asks of each version that they may be
+// on.
+fn model_target(
+  versions: [Version],
+  last: Version,
+  entries: [Entry],
+  channel: Str?,
+  target: Version,
+) -> Release {
+  kind = [Kind.breaking, :feature, :fix, :internal].first_where(
+    kind => entries.any(entry => entry.kind == kind)
+  ) else fail Refusal.no_entries
+  if kind == :internal and channel is none { fail Refusal.only_internal }
+  if not last.precedes(target) { fail Refusal.target_not_above_last }
+
+  var in_use = versions.filter(version => not version.is_pre_release())
+  if in_use.is_empty() { in_use = stable_versions_up_to(last) }
+  for installed in in_use {
+    is_patch = installed.major == target.major and installed.minor == target.minor
+    is_compatible = is_patch or installed.major == target.major and target.major > 0
+    if kind == :breaking and is_compatible or kind == :feature and is_patch {
+      fail Refusal.target_hides_change
+    }
+  }
+
+  var version = copy target
+  if channel is some(name) {
+    if name == "beta" and last.text() == "{target}-rc.1" { fail Refusal.channel_goes_backward }
+    counter = if last.text() == "{target}-{name}.1" { 2 } else { 1 }
+    version = Version.parse("{target}-{name}.{counter}")
+  }
+
+  entry_index = entries.find_where(entry => entry.kind == kind) else panic("an entry has that kind")
+  Release { version, decided_by: entries[entry_index], entry_index }
+}
+
+fn stable_versions_up_to(last: Version) -> List<Version> {
+  ["0.0.0", "0.0.1", "0.1.0", "0.1.1", "1.0.0", "1.0.1", "1.1.0", "1.1.1"]
+    .map(text => Version.parse(text))
+    .filter(version => not last.precedes(version))
 }
 
 fn model_text(rows: [Row], version: Version, end: Str) -> Text {
@@ -364,14 +413,16 @@ fn model_text(rows: [Row], version: Version, end: Str) -> Text {
   spelled.join(end)
 }
 
-fn check_against_model(rows: [Row], channel: Str?, end: Str, final_end: Str) {
+fn check_against_model(rows: [Row], channel: Str?, target: Str?, end: Str, final_end: Str) {
   text = rows.map(row => spell(row, end)).join(end) + final_end
-  (expected, line_number) = model(rows, channel) catch refusal {
-    expect cut_release(text, today, channel) fails actual and "{actual}" == "{refusal}"
+  numbers: Version? = if target is some(dotted) { Version.parse(dotted) } else { none }
+  (expected, line_number) = model(rows, channel, numbers) catch refusal {
+    expect cut_release(text, today, channel, target: target) fails actual
+      and "{actual}" == "{refusal}"
     return
   }
 
-  release = cut_release(text, today, channel)
+  release = cut_release(text, today, channel, target: target)
   expect release == CutRelease {
     version: expected.version,
     decided_by: expected.decided_by,
@@ -382,7 +433,7 @@ fn check_against_model(rows: [Row], channel: Str?, end: Str, final_end: Str) {
   expect rows.filter_map(version_of).all(version => version.precedes(release.version))
   reread = read_outline(classify(release.text.split('\n').list()))
   expect reread.last == release.version and not reread.has_unreleased_entries
-  expect cut_release(release.text, today, channel) fails Refusal.no_entries
+  expect cut_release(release.text, today, channel, target: target) fails Refusal.no_entries
 }
 
 test "a generated changelog is cut or refused as a simple model says" (
@@ -390,12 +441,15 @@ test "a generated changelog is cut or refused as a simple model says" (
   pieces: Pieces,
   is_crlf: Bool,
   has_final_ending: Bool,
+  numbers: Target,
 ) {
   var rows: List<Row> = if preamble is some(row) { [row, :unreleased] } else { [:unreleased] }
   rows += pieces.flat_map(rows_of)
   end = if is_crlf { "\r\n" } else { "\n" }
   for channel in [none, some("beta"), some("rc")] {
-    check_against_model(rows, channel, end, if has_final_ending { end } else { "" })
+    for target in [none, some("{numbers.0}.{numbers.1}.{numbers.2}")] {
+      check_against_model(rows, channel, target, end, if has_final_ending { end } else { "" })
+    }
   }
 }
 
@@ -408,17 +462,16 @@ test "each pair of earlier releases is followed as the model says" {
     :release(1, 0, 0, :beta),
     :release(1, 0, 0, :rc),
     :release(1, 0, 0, none),
+    :release(1, 1, 1, :rc),
   ]
 
   unreleased = if each(true, false) { rows_of(:change(:internal)) } else { [] }
   upper = [each(releases)] + rows_of(:change(each(Kind.all)))
   lower = [each(releases)] + rows_of(:change(:feature))
+  rows = [Row.unreleased] + unreleased + upper + lower + [Row.link]
   for channel in [none, some("beta"), some("rc")] {
-    check_against_model(
-      [Row.unreleased] + unreleased + upper + lower + [Row.link],
-      channel,
-      "\n",
-      "",
-    )
+    for target in [none, some("0.1.1"), some("1.0.0"), some("1.1.1"), some("2.0.0")] {
+      check_against_model(rows, channel, target, "\n", "")
+    }
   }
 }
