@@ -16,8 +16,8 @@ import ./lines {
 }
 import ./reading { read_outline }
 import ./version {
-  fits_identifier_grammar, identifiers_are_lower, is_digits, is_identifier, is_lower, is_numeric,
-  not_above_is_below, parse_build,
+  first_fault, fits_identifier_grammar, identifiers_are_lower, is_digits, is_identifier, is_lower,
+  is_numeric, not_above_is_below, numbers_spelling, parse_build,
 }
 import ./writing { add_release, is_only_release_added }
 
@@ -75,10 +75,12 @@ pub fn next(
   build: Str? = none,
   target: Str? = none,
 ) -> Release fails Refusal {
-  spec due = due_numbers(last, most_serious_kind(entries))
+  spec by_entries = due_numbers(last, most_serious_kind(entries))
+  spec due = if target is some(text) { numbers_in(text) } else { by_entries }
 
   claim if succeeds { last.precedes(result.version) }
   claim if succeeds { has_numbers(result.version, due) }
+  claim if succeeds and target is some(text) { numbers_spelling(result.version) == text }
   claim if succeeds {
     if channel is some(name) {
       result.version.pre_release == due_pre_release(last, due, name)
@@ -105,10 +107,16 @@ pub fn next(
   } else if build is some(dotted)
       and any part in dotted.bytes.parts('.') { not fits_identifier_grammar(part) } {
     fails :bad_build
+  } else if target is some(text) and not is_numbers_alone(text) {
+    fails :bad_target
   } else if entries.is_empty() {
     fails :no_entries
   } else if channel is none and every entry in entries { entry.kind == :internal } {
     fails :only_internal
+  } else if target is not none and are_lower(due, due_numbers(last, :fix)) {
+    fails :target_not_above_last
+  } else if target is not none and are_lower(due, by_entries) {
+    fails :target_hides_change
   } else if is_too_large(due) {
     fails :number_too_large
   } else if channel is some(name) and due_counter(last, due, name) > Int.max_value() {
@@ -202,6 +210,13 @@ fn is_already_raised(last: Version, place: Place) -> Bool {
 }
 
 fn parse_target(text: Str) -> Version fails Refusal {
+  claim if is_numbers_alone(text) { succeeds } else { fails :bad_target }
+  claim if succeeds {
+    has_numbers(result, numbers_in(text)) and numbers_spelling(result) == text
+  }
+
+  claim if succeeds { result.pre_release.size == 0 }
+
   target = Version.parse(text) catch _ { fail :bad_target }
   if target.is_pre_release() or not target.build.is_empty() { fail :bad_target }
   target
@@ -254,6 +269,25 @@ spec fn due_numbers(last: Version, kind: Kind) -> Numbers {
   } else {
     Numbers { major: last.major, minor: last.minor, patch: last.patch + step }
   }
+}
+
+spec fn is_numbers_alone(text: [u8]) -> Bool {
+  first_fault(text) is none and not text.has('-') and not text.has('+')
+}
+
+// A misspelled target is refused, so the zeros that it gets here are never used.
+spec fn numbers_in(target: [u8]) -> Numbers {
+  [major, minor, patch] = target.parts('.') else return Numbers { major: 0, minor: 0, patch: 0 }
+  Numbers {
+    major: value_of_digits(major, 10),
+    minor: value_of_digits(minor, 10),
+    patch: value_of_digits(patch, 10),
+  }
+}
+
+spec fn are_lower(a: Numbers, b: Numbers) -> Bool {
+  if a.major != b.major { return a.major < b.major }
+  if a.minor != b.minor { a.minor < b.minor } else { a.patch < b.patch }
 }
 
 spec fn due_pre_release(last: Version, due: Numbers, channel: [u8]) -> [[u8]] {

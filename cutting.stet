@@ -18,6 +18,7 @@ pub fn cut_release(
   spec before = text.bytes.parts('\n')
 
   claim if succeeds { is_above_headings(before, result.version) }
+  claim if succeeds and target is some(numbers) { numbers_spelling(result.version) == numbers }
   claim if succeeds {
     is_only_release_added(before, result.text.bytes.parts('\n'), result.version, date)
   }

@@ -23,11 +23,12 @@ pub proof fn breaking_change_is_never_compatible(
   entries: [Entry],
   channel: Str?,
   build: Str?,
+  target: Str?,
   installed: Version,
   later: Version,
 ) {
   require is_stable_up_to(installed, last), any entry in entries { entry.kind == :breaking }
-  claim if next(last, entries, channel, build) returns release
+  claim if next(last, entries, channel, build, target) returns release
       and not later.precedes(release.version) {
     not is_compatible(installed, later)
   }
@@ -40,11 +41,12 @@ pub proof fn feature_is_never_a_patch(
   entries: [Entry],
   channel: Str?,
   build: Str?,
+  target: Str?,
   installed: Version,
   later: Version,
 ) {
   require is_stable_up_to(installed, last), any entry in entries { entry.kind == :feature }
-  claim if next(last, entries, channel, build) returns release
+  claim if next(last, entries, channel, build, target) returns release
       and not later.precedes(release.version) {
     later.major != installed.major or later.minor != installed.minor
   }
@@ -71,14 +73,15 @@ pub proof fn last_build_has_no_effect(
   entries: [Entry],
   channel: Str?,
   build: Str?,
+  target: Str?,
 ) {
   spec rebuilt = Version { ..last, build: other_build }
-  claim if next(last, entries, channel, build) returns release {
-    next(rebuilt, entries, channel, build) == release
+  claim if next(last, entries, channel, build, target) returns release {
+    next(rebuilt, entries, channel, build, target) == release
   }
 
-  claim if next(last, entries, channel, build) fails refusal {
-    next(rebuilt, entries, channel, build) fails refusal
+  claim if next(last, entries, channel, build, target) fails refusal {
+    next(rebuilt, entries, channel, build, target) fails refusal
   }
 }
 
@@ -132,25 +135,28 @@ pub fn release_after_pre_releases(
 }
 
 // The new changelog has the release as its last version, and nothing unreleased. So a build that's
-// run again, on any day and with any build metadata, can't release the same changes twice.
+// run again, on any day and with any build metadata or target, can't release the same changes
+// twice.
 pub proof fn release_is_never_cut_twice(
   text: Str,
   date: Str,
   channel: Str?,
   build: Str?,
+  target: Str?,
   later_date: Str,
   later_build: Str?,
+  later_target: Str?,
 ) {
-  claim if cut_release(text, date, channel, build) returns release {
+  claim if cut_release(text, date, channel, build, target) returns release {
     after = release.text.bytes.parts('\n')
     is_last_version(after, release.version) and not has_unreleased_entry(after)
   }
 
-  claim if cut_release(text, date, channel, build) returns release {
-    cut_release(release.text, later_date, channel, later_build) fails _
+  claim if cut_release(text, date, channel, build, target) returns release {
+    cut_release(release.text, later_date, channel, later_build, later_target) fails _
   }
 
-  if cut_release(text, date, channel, build) returns release {
+  if cut_release(text, date, channel, build, target) returns release {
     release_reads_back(
       text.bytes.parts('\n'),
       release.text.bytes.parts('\n'),

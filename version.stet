@@ -127,7 +127,7 @@ pub spec fn spelling(version: Version) -> [u8] {
   numbers_spelling(version) + suffix('-', version.pre_release) + suffix('+', version.build)
 }
 
-spec fn numbers_spelling(version: Version) -> [u8] {
+pub spec fn numbers_spelling(version: Version) -> [u8] {
   decimal(version.major) + ['.'] + decimal(version.minor) + ['.'] + decimal(version.patch)
 }
 
