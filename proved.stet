@@ -4,7 +4,7 @@
 must be proved
 
 import ./bumper { BuildIdentifier, Entry, Refusal, Release, Version, cut_release, next }
-import ./lines { has_unreleased_entry, is_last_version }
+import ./lines { has_unreleased_entry, is_heading_of, is_last_version, is_outside_code }
 import ./writing { release_reads_back }
 
 // Whether a dependency on ^installed, such as ^1.4.2 or ^0.4.2, covers the other version's numbers.
@@ -132,6 +132,33 @@ pub fn release_after_pre_releases(
   }
 
   next(last, all_entries, none, build)
+}
+
+// Nobody on a stable version in the changelog gets the deciding entry as a smaller change than it
+// is, either from the release that's cut or from any later one.
+pub proof fn cut_release_hides_no_change(
+  text: Str,
+  date: Str,
+  channel: Str?,
+  build: Str?,
+  target: Str?,
+  index: Size,
+  installed: Version,
+  later: Version,
+) {
+  spec lines = text.bytes.parts('\n')
+
+  require index < lines.size, is_outside_code(lines, index), is_heading_of(lines[index], installed)
+  require installed.pre_release.is_empty()
+
+  claim if cut_release(text, date, channel, build, target) returns release
+      and not later.precedes(release.version) {
+    match release.decided_by.kind {
+      :breaking => not is_compatible(installed, later)
+      :feature => later.major != installed.major or later.minor != installed.minor
+      :fix | :internal => true
+    }
+  }
 }
 
 // The new changelog has the release as its last version, and nothing unreleased. So a build that's

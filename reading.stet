@@ -62,6 +62,8 @@ pub fn read_outline(lines: [Line]) -> Outline fails InvalidChangelog {
     }
   }
 
+  claim if succeeds { is_greatest(result.last_stable, lines, true) }
+  claim if succeeds and result.last_stable is some(stable) { stable.pre_release.size == 0 }
   claim if succeeds {
     result.has_unreleased_entries == is_entry_in_section(lines, result.unreleased_index)
   }
@@ -115,6 +117,7 @@ fn check_headings(lines: [Line], first_index: Size) fails InvalidChangelog {
 
 fn greatest_version(lines: [Line], is_stable_only: Bool = false) -> Version? {
   claim is_greatest(result, lines, is_stable_only)
+  claim if is_stable_only and result is some(found) { found.pre_release.size == 0 }
 
   var greatest: Version? = none
   for line in lines {
