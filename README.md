@@ -46,7 +46,7 @@ The first entry of the most serious kind decides.
 | 1.5.0-beta.3 | breaking | beta | 2.0.0-beta.1 | So do new numbers. |
 | 1.5.0-beta.3 | feature or fix | | 1.5.0 | The pre-release becomes final. |
 
-To make a pre-release final when nothing new has changed, pass all the entries since the last stable release. They don't raise the numbers a second time. `cut_release` finds them for you.
+To make a pre-release final when nothing new has changed, pass all the entries since the last stable release. They don't raise the numbers a second time, unless [a target](#choosing-the-numbers-yourself) chose them. `cut_release` finds them for you.
 
 | Refusal | When |
 |-|-|
@@ -56,9 +56,37 @@ To make a pre-release final when nothing new has changed, pass all the entries s
 | `no_entries` | There are no entries, with or without a channel or a target. |
 | `only_internal` | Every entry is internal, and there's no channel. |
 | `target_not_above_last` | The target isn't above the last version. 1.0.0 is above 1.0.0-rc.1. |
-| `target_hides_change` | The target is lower than the numbers that the entries would give, so a breaking change could go out as a compatible upgrade, or a feature as a patch. |
+| `target_hides_change` | The target could send out a breaking change as a compatible upgrade, or a feature as a patch. In `next`, that's any target below the numbers that the entries would give. |
 | `number_too_large` | A number or the counter would pass 2^63 - 1. |
 | `channel_goes_backward` | The new pre-release would be lower than the last, as with `beta` after 1.5.0-rc.1. Channels sort in ASCII order. |
+
+## Choosing the numbers yourself
+No entry takes a project to 1.0.0. To get there, or to skip numbers, give `next` or `cut_release` a target.
+
+```stet
+import tools/bumper { Entry, Version }
+
+fn main() {
+  last = Version.parse("0.9.3")
+  entries = [Entry { kind: :feature, summary: "Declare the API stable" }]
+
+  stable = bumper.next(last, entries, target: "1.0.0")
+  Console.print("{stable.version}")  // 1.0.0
+
+  candidate = bumper.next(last, entries, channel: "rc", target: "1.0.0")
+  Console.print("{candidate.version}")  // 1.0.0-rc.1
+
+  changelog = "## [Unreleased]\n### Changed\n- Declare the API stable\n## [0.9.3]"
+  cut = bumper.cut_release(changelog, "2027-01-07", target: "1.0.0")
+  Console.print(cut.text.lines()[2])  // ## [1.0.0] - 2027-01-07
+}
+```
+
+The release has exactly the target's numbers, or is refused. The channel, the build metadata and the deciding entry work as they do without one, and internal entries alone still need a channel. A target can be a larger step than the entries need, but not a smaller one. So after 1.4.2, a breaking change needs 2.0.0 or above, and a feature 1.5.0 or above.
+
+A target applies to one call, so **give it again for each candidate and for the final release.** Without it, the breaking entry that went into 3.2.0-rc.1 leads to 4.0.0.
+
+`cut_release` measures the step from the greatest stable version in the headings. `next` only knows the last version, so after 3.2.0-rc.1 it allows for someone on 3.1.0, and refuses the target 3.2.0 if any entry is breaking. Pass it just the entries that are new since the candidate, or use `cut_release`. In a changelog with no stable heading, `cut_release` does as `next` does.
 
 ## Cutting a release from a changelog
 `cut_release` touches no files, so your script reads the changelog and saves the new text.
@@ -97,9 +125,9 @@ Lines end in LF or CRLF. Trailing spaces are ignored, so an empty bullet is only
 | Internal | internal |
 
 ### What counts
-The last version is the greatest in any heading, wherever it stands, or 0.0.0 if there's none. The sections that count are Unreleased and each pre-release that's greater than every stable version in the headings. Their entries, in the text's order, give the version or the `Refusal` just as they would in `next`.
+The last version is the greatest in any heading, wherever it stands, or 0.0.0 if there's none. The sections that count are Unreleased and each pre-release that's greater than every stable version in the headings. Their entries, in the text's order, give the version or the `Refusal` just as they would in `next`, except that a target's step is measured from the greatest stable version.
 
-So a pre-release can become final, or change its channel, with nothing new. But while Unreleased has no entries, the last version's own channel is refused with `no_entries`.
+So a pre-release can become final, or change its channel, with nothing new. But while Unreleased has no entries, the last version's own channel is refused with `no_entries`, even with a target.
 
 ### What's written
 - A blank line and `## [VERSION] - YYYY-MM-DD` go directly after the Unreleased heading.
@@ -135,25 +163,27 @@ If a text has several faults, `not_three_numbers` comes first. Otherwise the lef
 ## What's proved
 These hold for every input. "The next version" and "a release" are what `next` returns, unless `cut_release` is named.
 - The next version is greater than the last. Its numbers, its counter and the deciding entry follow the rules above, and it's refused in just the cases that are listed.
+- With a target, the version that `next` or `cut_release` returns has exactly the target's numbers.
 - `precedes` is the standard's precedence. It's transitive and ignores build metadata, and of two versions that differ in anything else, exactly one comes first.
 - Any version parses back from its text. Any text that parses is printed back unchanged.
 - A text fails to parse in just the cases that are listed, and gets the `InvalidVersion` that's described above.
 - The next version has exactly the build metadata that was asked for, and none otherwise. The last version's metadata has no effect on the answer, or on a refusal.
-- After a breaking change, neither that release nor a later one has the major number of an earlier stable version (or below 1.0.0, its major and minor numbers). After a feature, none of them is a patch of such a version. Fixes and internal changes never raise the major or minor number, and a major number of 0 stays 0.
-- However many pre-releases are made or refused on the way, a final release that's given all of their entries is the one that would have been made without them, or gets the same refusal. A pre-release's own entries make it final under the same numbers, unless they're all internal.
+- With or without a target, after a breaking change, neither that release nor a later one has the major number of an earlier stable version (or below 1.0.0, its major and minor numbers). After a feature, none of them is a patch of such a version. Without a target, fixes and internal changes never raise the major or minor number, and a major number of 0 stays 0.
+- Where no target is given, however many pre-releases are made or refused on the way, a final release that's given all of their entries is the one that would have been made without them, or gets the same refusal. A pre-release that's made without a target is made final by its own entries, under the same numbers, unless they're all internal.
 - `cut_release` keeps every line of your changelog, in order and with its ending. It adds a blank line and the release's heading under the first section's heading. Beyond that, it can only replace the version in one Unreleased link and add a line after it, which gives that link a line ending if it had none.
 - The version that `cut_release` returns is greater than every version in the headings.
-- In its new text, that version's heading is the greatest and Unreleased has no entries. Another call on that text with the same channel is refused, whatever its date and build metadata.
+- If its deciding entry is breaking or a feature, every stable version in the headings is protected from that change as described above, whatever the target.
+- In its new text, that version's heading is the greatest and Unreleased has no entries. Another call on that text with the same channel is refused, whatever its date, build metadata and target.
 - No call panics or runs forever, short of running out of memory.
 
 The proofs stop at these points:
 - They protect someone on a stable version. Someone on 2.0.0-rc.1 can get a breaking change in 2.0.0-rc.2 or 2.0.0.
-- They take your word that `last` is the latest release, and that each entry has the right kind. So pass the tag itself, and not what `git describe` prints: 1.4.2-3-gabc1234 is a pre-release of 1.4.2, and a fix after it gives 1.4.2 again.
+- They take your word that `last` is the latest release, that a changelog's greatest stable heading is the latest stable one, and that each entry has the right kind. So pass the tag itself, and not what `git describe` prints: 1.4.2-3-gabc1234 is a pre-release of 1.4.2, and a fix after it gives 1.4.2 again.
 - They assume that Stet's standard library does what it claims, and they don't limit time or memory.
 
 These are only tested:
-- That `cut_release` finds the right entries, kinds and line numbers, and gives the version that `next` gives for them. Generated changelogs are compared with a simple model.
-- When `cut_release` is refused and why, which link it picks, what the added link says and how the added lines end.
+- That `cut_release` finds the right entries, kinds and line numbers, and without a target gives the version that `next` gives for them. Generated changelogs are compared with a simple model.
+- When `cut_release` is refused and why, its counter and build metadata when it has a target, which link it picks, what the added link says and how the added lines end.
 - The wording of each `Refusal`, `InvalidVersion` and `InvalidChangelog`, that a misspelled part's message names the rule that it broke, and that an uncaught one reaches the build's log.
 - The words that `Kind.from_name` reads.
 - That each step in a history of pre-releases and releases gets the version that a simple model gives.

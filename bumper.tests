@@ -214,6 +214,7 @@ test "a target can't make a breaking change compatible, or a feature a patch" {
     ("1.4.2", Kind.feature, "1.4.99", "1.5.0"),
     ("0.9.3", Kind.breaking, "0.9.4", "0.10.0"),
     ("1.5.0-rc.1", Kind.breaking, "1.5.0", "2.0.0"),
+    ("3.2.0-rc.1", Kind.breaking, "3.2.0", "4.0.0"),
     ("1.4.3-rc.1", Kind.feature, "1.4.3", "1.5.0"),
   )
 

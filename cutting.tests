@@ -190,6 +190,11 @@ test "a target goes into the heading and the links, and can't be cut twice" {
   expect cut(released, target: each("1.0.0", "2.0.0")) fails Refusal.no_entries
 }
 
+test "a target is cut with a channel and build metadata" {
+  release = cut("## [Unreleased] / ### Added / - A / ## [0.9.3]", "rc", "ci.7", "1.0.0")
+  expect release.text.lines()[2] == "## [1.0.0-rc.1+ci.7] - 2027-01-07"
+}
+
 test "a candidate is made final under other numbers, but isn't continued with nothing new" {
   text = "## [Unreleased] / ## [0.10.0-rc.2] / ### Added / - Add --json / ## [0.9.3]"
   expect decision(text, target: "1.0.0") == "1.0.0 by line 4, feature: Add --json"
@@ -224,6 +229,11 @@ test "candidates for a target that skips numbers can be continued and made final
   second = cut(with_fix, "rc", target: target)
   expect second.version.text() == "{target}-rc.2"
   expect cut(second.text, target: target).version.text() == target
+}
+
+test "such a candidate's target isn't remembered" {
+  text = "## [Unreleased] / ## [3.2.0-rc.1] / ### Removed / - A / ## [1.4.2]"
+  expect decision(text) == "4.0.0 by line 4, breaking: A"
 }
 
 test "such a candidate's target is refused if someone could be on a compatible stable version" {

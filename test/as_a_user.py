@@ -46,7 +46,7 @@ class AsAUser(unittest.TestCase):
 
     def test_the_readme_examples_print_what_their_comments_say(self):
         examples = re.findall(r"^```stet\n(.*?)^```$", README, re.M | re.S)
-        self.assertEqual(len(examples), 2)
+        self.assertEqual(len(examples), 3)
         for example in examples:
             promised = re.findall(r"Console\.print\(.*\)  // (.*)", example)
             self.assertTrue(promised)
@@ -188,8 +188,14 @@ fn main() {
   release = bumper.next(last, entries, channel: "rc", build: dotted)
   Console.print("is next: {release.version.text() == "1.5.0-rc.8+{dotted}"}")
   Console.print("decided by: {release.entry_index}")
+
+  Console.print("{bumper.next(last, entries, target: "2.0.0").version}")
+  _ = bumper.next(last, entries, target: text) catch refusal { Console.print(refusal.name) }
 }
-""", ["prints back: true", "is lower: true", "is next: true", "decided by: 1000000"])
+""", [
+            "prints back: true", "is lower: true", "is next: true", "decided by: 1000000",
+            "2.0.0", "bad_target",
+        ])
 
     def test_a_changelog_of_a_third_of_a_million_lines_is_cut_in_a_few_seconds(self):
         self.assert_prints("""\
@@ -208,8 +214,11 @@ fn main() {
   Console.print("{release.version} by line {release.line_number}: {release.decided_by.summary}")
   expected = text.replace("[Unreleased]\\n", "[Unreleased]\\n\\n## [1.1.0] - 2027-01-07\\n")
   Console.print("is kept: {release.text == expected}")
+
+  targeted = bumper.cut_release(text, "2027-01-07", target: "3.2.0")
+  Console.print("has target: {targeted.text == expected.replace("[1.1.0]", "[3.2.0]")}")
 }
-""", ["in time: true", "1.1.0 by line 100004: A feature", "is kept: true"])
+""", ["in time: true", "1.1.0 by line 100004: A feature", "is kept: true", "has target: true"])
 
 
 if __name__ == "__main__":
