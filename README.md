@@ -161,29 +161,40 @@ The build metadata is whatever follows the first `+`, and the pre-release is wha
 If a text has several faults, `not_three_numbers` comes first. Otherwise the leftmost faulty part is reported, in the order major, minor, patch, pre-release and build metadata. A number that's both malformed and too large is a `bad_number`.
 
 ## What's proved
-These hold for every input. "The next version" and "a release" are what `next` returns, unless `cut_release` is named.
-- The next version is greater than the last. Its numbers, its counter and the deciding entry follow the rules above, and it's refused in just the cases that are listed.
-- With a target, the version that `next` or `cut_release` returns has exactly the target's numbers.
+These hold for every input.
+
+Versions:
 - `precedes` is the standard's precedence. It's transitive and ignores build metadata, and of two versions that differ in anything else, exactly one comes first.
 - Any version parses back from its text. Any text that parses is printed back unchanged.
 - A text fails to parse in just the cases that are listed, and gets the `InvalidVersion` that's described above.
-- The next version has exactly the build metadata that was asked for, and none otherwise. The last version's metadata has no effect on the answer, or on a refusal.
-- With or without a target, after a breaking change, neither that release nor a later one has the major number of an earlier stable version (or below 1.0.0, its major and minor numbers). After a feature, none of them is a patch of such a version. Without a target, fixes and internal changes never raise the major or minor number, and a major number of 0 stays 0.
-- Where no target is given, however many pre-releases are made or refused on the way, a final release that's given all of their entries is the one that would have been made without them, or gets the same refusal. A pre-release that's made without a target is made final by its own entries, under the same numbers, unless they're all internal.
-- `cut_release` keeps every line of your changelog, in order and with its ending. It adds a blank line and the release's heading under the first section's heading. Beyond that, it can only replace the version in one Unreleased link and add a line after it, which gives that link a line ending if it had none.
-- The version that `cut_release` returns is greater than every version in the headings.
-- If its deciding entry is breaking or a feature, every stable version in the headings is protected from that change as described above, whatever the target.
-- In its new text, that version's heading is the greatest and Unreleased has no entries. Another call on that text with the same channel is refused, whatever its date, build metadata and target.
-- No call panics or runs forever, short of running out of memory.
+
+`next`:
+- The new version is greater than the last. Its numbers, its counter and the deciding entry follow the rules above, and it's refused in just the cases that are listed.
+- With a target, it has exactly the target's numbers.
+- It has exactly the build metadata that you asked for, and none otherwise. The last version's metadata has no effect on the answer, or on a refusal.
+- Someone on an earlier stable version never gets a breaking change as a compatible upgrade, or a feature as a patch, from this release or a higher one. That holds with any target. A compatible upgrade keeps the major number, and below 1.0.0 the minor number too.
+- Without a target, fixes and internal changes alone never raise the major or minor number, and a major number of 0 stays 0.
+- Without a target, pre-releases don't change the final release. Given all of their entries, it gets the version or the refusal that it would have got without them.
+- Without a target, passing a pre-release's entries again with no channel makes it final under the same numbers, unless they're all internal.
+
+`cut_release`, whenever it makes a release:
+- Every line of your changelog is kept, in order and with its ending. A blank line and the release's heading are added under the first section's heading. Beyond that, it can only replace the version in one Unreleased link and add a line after it, which gives that link a line ending if it had none.
+- The new version is greater than every version in the headings. With a target, it has exactly the target's numbers.
+- Someone on a stable version in the headings never gets a breaking change as a compatible upgrade, or a feature as a patch, with any target. That's proved for the deciding entry. That no entry in your changelog is more serious than that one is only tested.
+- In the new text, the new version's heading is the greatest and Unreleased has no entries. Another call on that text with the same channel is refused, whatever its date, build metadata and target.
+
+No call panics or runs forever, short of running out of memory.
 
 The proofs stop at these points:
-- They protect someone on a stable version. Someone on 2.0.0-rc.1 can get a breaking change in 2.0.0-rc.2 or 2.0.0.
+- They only protect someone on a stable version. Someone on 2.0.0-rc.1 can get a breaking change in 2.0.0-rc.2 or 2.0.0.
+- They only know the headings and entries that are spelled as in [What's read](#whats-read). Other lines are passed over with no warning. So a version headed `# [2.0.0]` or `##[2.0.0]` can be released again, and the line `BREAKING CHANGE: …` with no bullet can go out in a patch.
 - They take your word that `last` is the latest release, that a changelog's greatest stable heading is the latest stable one, and that each entry has the right kind. So pass the tag itself, and not what `git describe` prints: 1.4.2-3-gabc1234 is a pre-release of 1.4.2, and a fix after it gives 1.4.2 again.
 - They assume that Stet's standard library does what it claims, and they don't limit time or memory.
 
 These are only tested:
 - That `cut_release` finds the right entries, kinds and line numbers, and without a target gives the version that `next` gives for them. Generated changelogs are compared with a simple model.
-- When `cut_release` is refused and why, its counter and build metadata when it has a target, which link it picks, what the added link says and how the added lines end.
+- When `cut_release` is refused and why, and its channel, counter and build metadata.
+- Which link it picks, what the added link says and how the added lines end.
 - The wording of each `Refusal`, `InvalidVersion` and `InvalidChangelog`, that a misspelled part's message names the rule that it broke, and that an uncaught one reaches the build's log.
 - The words that `Kind.from_name` reads.
 - That each step in a history of pre-releases and releases gets the version that a simple model gives.
