@@ -22,3 +22,37 @@ Each of these follows a ticket, README.md or NOTES.md, but could hurt a user. Th
 6. **An abandoned pre-release still counts.** With `## [2.0.0-beta.1] [YANKED] / ### Removed / - B` as X, the fix goes out as 2.0.0. The target 1.4.3 can't help, since it's below that heading.
 7. **People on a pre-release aren't protected.** A breaking change after 2.0.0-rc.1 gives 2.0.0-rc.2 on the channel `rc`, and after 0.0.0-development it gives 0.0.0.
 8. **A candidate of internal entries alone can't become final** (NOTES.md, question 1). After 0.9.3, one with the target 1.0.0 and the channel `rc` gives 1.0.0-rc.1, but 1.0.0 is then refused with `only_internal`.
+
+## 2027-01-07, at d1dc78d
+**One bug found.** This review looked where the last one didn't: at shipping a program that uses the package, at other targets, and at whole histories.
+
+### Bug: a program that calls `cut_release` can't be released
+**Input.** Take an empty project whose package.stet is `stet 55`, and run `stet add PATH/TO/bumper tools/bumper`. Copy README.md's example under "Cutting a release from a changelog", unchanged, to src/main.stet, and run `stet release`.
+
+**Right answer.** It writes out/main, which prints `1.5.0, by line 3` and the new heading. SPEC.md asks for a package that other programs import, and this is README.md's own example, with no claim or `must` line of its own. README.md's first example, which only calls `next`, is released in the same way.
+
+**What it did.** After about 45 s, with `--fresh`, it exited with 1 and built nothing:
+
+    release: FAILED: the claim at deps/tools.bumper/proofs/version.stet:13 isn't proved.
+
+- `stet prove` in that project fails on the same claim, even with `--thorough`, so a user whose CI runs it is stopped too. So do `stet release --no-tests`, the release of README.md's example of a target, and that of a Python library that wraps `cut_release`.
+- `stet run`, `stet build`, `stet test` and `stet prove deps` pass there, and so does `stet release` in the package's own folder.
+- The example is released with the package at 4f9971f, and fails with it at the next commit, cb391a8.
+- `stet publish` passes, but warns (`not-assumed`) that this claim, and those of `cut_release`, aren't proved for every importer.
+- A program that says `must not panic` is also told that `cut_release` may panic, at cutting.stet:75, though README.md says that no call does. I saw no panic. One that only calls `next` is released.
+
+### Tried, with nothing wrong found
+- Against npm's semver: the order of 300,000 pairs, whether 300,000 damaged versions parse, and 100,000 stable bumps.
+- 30,000 calls each of `next` and `cut_release`, with numbers around 2^32, 2^53 and 2^63, gave the same answers in native, JavaScript and Wasm builds.
+- 5,000 histories of 30 steps, each cutting the text that the last one wrote, with channels, targets and both line endings. In all 86,566 releases the version rose, the most serious entry decided, no change was hidden, the links formed one chain and a repeat was refused.
+- 980,000 dates, at the edges of each month in the years 0000 to 9999.
+- Five real projects' changelogs. Each was cut or refused as README.md says.
+- Calls from a user's own tests, on 20,000 sections, and from a constant that's worked out at build time.
+
+### For the owner to decide
+These add to the eight above. Each follows a ticket or README.md, but could hurt a user. X is as in item 1.
+
+9. **A line that begins with inline code in three backticks opens a code block.** Two such lines hide whatever is between them, so `` ```a``` is gone: / - BREAKING: B / ```b``` replaces it `` as X gives 1.4.3.
+10. **A yanked stable version still counts.** With `## [2.0.0] [YANKED] / ### Removed / - B` as X, the fix goes out as 2.0.1. As in item 6, it can't be 1.4.3.
+11. **An Unreleased link that's written a little differently goes stale, with no warning.** The release is cut, but the link stays as it was and none is added, if it ends in `v1.4.2...main`, `v1.4.2..HEAD` or `app-v1.4.2...HEAD`, has a title, or is in angle brackets.
+12. **One old heading stops every release.** `## [0.9] - 2022-01-19`, `## 4.7.0` and `## [4.0.0](URL)` are refused as `bad_heading`, however long ago they were released. Three of the five real changelogs have one, and still can't be cut once they're given a proper Unreleased section.
