@@ -1,5 +1,5 @@
 #!/usr/bin/env python3
-"""Adds the package to an empty project, as README.md says to, and runs programs that use it."""
+"""Adds the package to an empty project, as README.md says to, and tries programs that use it."""
 
 import re
 import subprocess
@@ -32,7 +32,7 @@ class AsAUser(unittest.TestCase):
 
     def stet(self, *args):
         return subprocess.run(
-            ["stet", *args], cwd=self.project, capture_output=True, text=True, timeout=120
+            ["stet", *args], cwd=self.project, capture_output=True, text=True, timeout=300
         )
 
     def run_program(self, source):
@@ -44,13 +44,36 @@ class AsAUser(unittest.TestCase):
         self.assertEqual(ran.returncode, 0, ran.stdout + ran.stderr)
         self.assertEqual(ran.stdout.splitlines(), lines)
 
-    def test_the_readme_examples_print_what_their_comments_say(self):
+    def assert_release_prints(self, source, lines):
+        (self.project / "src").mkdir(exist_ok=True)
+        (self.project / "src/main.stet").write_text(source)
+        released = self.stet("release")
+        self.assertEqual(released.returncode, 0, released.stdout + released.stderr)
+
+        ran = subprocess.run(
+            [self.project / "out/main"], capture_output=True, text=True, timeout=120
+        )
+        self.assertEqual((ran.returncode, ran.stdout.splitlines()), (0, lines), ran.stderr)
+
+    def test_the_readme_examples_are_released_and_print_what_their_comments_say(self):
         examples = re.findall(r"^```stet\n(.*?)^```$", README, re.M | re.S)
         self.assertEqual(len(examples), 3)
         for example in examples:
             promised = re.findall(r"Console\.print\(.*\)  // (.*)", example)
             self.assertTrue(promised)
-            self.assert_prints(example, promised)
+            self.assert_release_prints(example, promised)
+
+    def test_a_script_that_cuts_a_release_and_must_not_panic_is_released(self):
+        self.assert_release_prints("""\
+must not panic
+
+import tools/bumper
+
+fn main() {
+  changelog = "## [Unreleased]\\n### Added\\n- Add --json\\n## [1.4.2]"
+  Console.print("{bumper.cut_release(changelog, "2027-01-07").version}")
+}
+""", ["1.5.0"])
 
     def test_each_row_of_the_readme_gives_its_next_version(self):
         calls, versions = "", []
