@@ -75,6 +75,32 @@ fn main() {
 }
 """, ["1.5.0"])
 
+    def test_a_script_that_makes_every_call_with_any_arguments_is_released(self):
+        source = """\
+must not panic
+must terminate
+
+import tools/bumper { Entry, Kind, Version }
+
+fn argument(index: Int) -> Text? { Env.args().get(index).map(text => copy Str(text)) }
+
+fn main() {
+  last = Version.parse(argument(0) else "1.4.2")
+  kind = Kind.from_name(argument(1) else "fix") else return
+  (channel, build, target) = (argument(2), argument(3), argument(4))
+  release = bumper.next(last, [Entry { kind, summary: "A" }], channel, build, target)
+  Console.print("{release.version} {last.precedes(release.version)}")
+
+  text = argument(5) else "## [Unreleased]\\n### Added\\n- A"
+  cut = bumper.cut_release(text, argument(6) else "2027-01-07", channel, build, target)
+  Console.print("{cut.version}")
+}
+"""
+        for call, _ in readme_table("Call"):
+            self.assertIn(re.search(r"\w+\(", call).group(), source)
+
+        self.assert_release_prints(source, ["1.4.3 true", "0.1.0"])
+
     def test_each_row_of_the_readme_gives_its_next_version(self):
         calls, versions = "", []
         for last, kinds, channel, version, _ in readme_table("Last"):
