@@ -142,6 +142,8 @@ fn release_after(
   build: Str?,
   target: Str?,
 ) -> Release fails Refusal {
+  claim if succeeds { result.entry_index < entries.size }
+
   if channel is some(name) and not is_channel(name) { fail :bad_channel }
   metadata: List<BuildIdentifier> = if build is some(dotted) {
     parse_build(dotted) else fail :bad_build

@@ -1,7 +1,7 @@
 // What each line of a changelog's text is. Whether it belongs there is up to reading.stet.
 
 import ./changelog { Kind }
-import ./version { Version, is_lower, spelling, spelling_reads_back }
+import ./version { Version, is_lower, spelling, spelling_has_no_fault, spelling_is_unique }
 
 pub type Heading = unreleased | release(Version) | malformed
 
@@ -21,7 +21,8 @@ pub fn classify(lines: [Str]) -> List<Line> {
 
   var classified = List<Line>(), is_in_code = false
   for index, line in lines {
-    invariant classified.size == index and is_in_code != is_outside_code(lines, index)
+    invariant classified.size == index
+    invariant is_in_code != is_outside_code(lines, index)
 
     found = classify_line(line)
     if found is :fence { is_in_code = not is_in_code }
@@ -63,9 +64,7 @@ fn read_heading(title: Str) -> Heading {
   opened = label.strip_prefix("[") else return :malformed
   name = opened.strip_suffix("]") else return :malformed
   parsed = Version.parse(name) catch _ {
-    prove every version: Version { spelling(version) != name } by {
-      if spelling(version) == name { spelling_reads_back(version, name) }
-    }
+    prove every version: Version { spelling(version) != name } by { spelling_has_no_fault(version) }
 
     return :malformed
   }
@@ -73,7 +72,7 @@ fn read_heading(title: Str) -> Heading {
   prove every version: Version {
     if spelling(version) == name { version == parsed }
   } by {
-    spelling_reads_back(version, name)
+    spelling_is_unique(version, parsed)
   }
 
   :release(parsed)

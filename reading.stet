@@ -37,6 +37,7 @@ InvalidChangelog is Shown {
 
 // `line_numbers` has the line of each of the `entries`, counting from 1.
 pub data Changes { entries: List<Entry>, line_numbers: List<Int> }
+  where entries.size == line_numbers.size
 
 pub data Outline {
   unreleased_index: Size,
@@ -48,13 +49,10 @@ pub data Outline {
 
 pub fn read_outline(lines: [Line]) -> Outline fails InvalidChangelog {
   claim if succeeds {
-    result.changes.line_numbers.size == result.changes.entries.size
-  }
-
-  claim if succeeds {
     result.unreleased_index == lines.find_where(line => line is :section(_))
   }
 
+  claim if succeeds { result.unreleased_index < lines.size }
   claim if succeeds and result.changes.entries.size > 0 { result.unreleased_index + 1 < lines.size }
   claim if succeeds {
     every line in lines {
@@ -140,14 +138,13 @@ fn greatest_version(lines: [Line], is_stable_only: Bool = false) -> Version? {
 
 // Returns the entries of Unreleased, and of each pre-release that's above every stable version.
 fn read_changes(lines: [Line], last_stable: Version?) -> Changes fails InvalidChangelog {
-  claim if succeeds { result.line_numbers.size == result.entries.size }
   claim if succeeds and result.entries.size > 0 {
     any index in 0..lines.size {
       counts(lines[index], last_stable) and is_entry_in_section(lines, index)
     }
   }
 
-  var changes = Changes { entries: [], line_numbers: [] }
+  var entries = List<Entry>(), line_numbers = List<Int>()
   var is_counted = false, group_kind: Kind? = none
   for index, line in lines {
     invariant if is_counted {
@@ -175,18 +172,18 @@ fn read_changes(lines: [Line], last_stable: Version?) -> Changes fails InvalidCh
       }
       :entry(summary) if is_counted => {
         kind = group_kind else fail :entry_outside_group(line_number)
-        changes.entries.push(Entry {
+        entries.push(Entry {
           kind: if is_marked_breaking(summary) { :breaking } else { kind },
           summary,
         })
 
-        changes.line_numbers.push(line_number)
+        line_numbers.push(line_number)
       }
       else => {}
     }
   }
 
-  changes
+  Changes { entries, line_numbers }
 }
 
 fn section_has_entry(lines: [Line], heading_index: Size) -> Bool {

@@ -21,15 +21,19 @@ pub fn add_release(
   version: Version,
   date: Str,
 ) -> Text {
-  require unreleased_index + 1 < lines.size, lines.size == text_lines.size
-  proved require every line in text_lines { not line.has('\n') }
-  proved require not date.has('\n')
-  proved require is_first_section(text_lines, unreleased_index)
-  proved require every index, line in lines {
-    if line is :text { is_outside_code(text_lines, index) }
-  }
+  require unreleased_index < lines.size, lines.size == text_lines.size
 
-  claim is_only_release_added(text_lines, result.bytes.parts('\n'), version, date)
+  // These aren't `proved require`s, since each user's release would have to prove those again.
+  spec is_well_read = unreleased_index + 1 < lines.size
+    and is_first_section(text_lines, unreleased_index)
+    and (every line in text_lines { not line.has('\n') })
+    and every index, line in lines {
+      if line is :text { is_outside_code(text_lines, index) }
+    }
+
+  claim if is_well_read and not date.has('\n') {
+    is_only_release_added(text_lines, result.bytes.parts('\n'), version, date)
+  }
 
   proof spelling_is_one_word(version)
   var output: List<Text> = text_lines.map(line => copy line), heading_index = unreleased_index
@@ -44,22 +48,35 @@ pub fn add_release(
 
     spec start = link.label.size + ": ".size + compare.size
     prove is_link(text_lines[index], start, start + link.version.size)
-    proof link_moves_no_section(text_lines, output, index, version)
+    proof if is_well_read { link_moves_no_section(text_lines, output, index, version) }
   }
 
   spec kept = output
-  prove is_first_section(kept, heading_index) and heading_index + 1 < kept.size
-  prove every line in kept { not line.has('\n') }
+  prove if is_well_read {
+    is_first_section(kept, heading_index) and heading_index + 1 < kept.size
+  }
+
+  prove if is_well_read {
+    every line in kept { not line.has('\n') }
+  }
+
   insert_after(edit output, heading_index, "", carriage_return)
   insert_after(edit output, heading_index + 1, "## [{version}] - {date}", carriage_return)
-  prove output[..heading_index + 1] + output[heading_index + 3..] == kept
-  prove is_added_under(text_lines, output, heading_index, version, date)
+  prove if is_well_read {
+    output[..heading_index + 1] + output[heading_index + 3..] == kept
+  }
+
+  prove if is_well_read {
+    is_added_under(text_lines, output, heading_index, version, date)
+  }
+
   output.join("\n")
 }
 
 // The last line has no ending. If a line is added after it, it gets one and the new line doesn't.
 fn insert_after(edit lines: List<Text>, index: Size, line: Str, carriage_return: Str) {
   require index < lines.size
+  claim lines.size == old lines.size + 1
 
   if index == lines.size - 1 {
     lines[index] += carriage_return

@@ -5,12 +5,12 @@ part of version
 pub proof fn printed_version_reads_back(version: Version) {
   claim Version.parse(version.text()) == version
 
-  spelling_reads_back(version, version.text())
+  spelling_has_no_fault(version)
+  spelling_is_unique(version, Version.parse(version.text()))
 }
 
-pub proof fn spelling_reads_back(version: Version, text: Str) {
-  require text == spelling(version)
-  claim Version.parse(text) == version
+pub proof fn spelling_has_no_fault(version: Version) {
+  claim first_fault(spelling(version)) is none
 
   spelling_cuts_apart(version)
   numbers_split_apart(version)
@@ -19,6 +19,25 @@ pub proof fn spelling_reads_back(version: Version, text: Str) {
   number_reads_back(version.major, 0)
   number_reads_back(version.minor, 0)
   number_reads_back(version.patch, 0)
+}
+
+pub proof fn spelling_is_unique(a: Version, b: Version) {
+  claim if spelling(a) == spelling(b) { a == b }
+
+  spelling_cuts_apart(a)
+  spelling_cuts_apart(b)
+  numbers_split_apart(a)
+  numbers_split_apart(b)
+  if a.pre_release.size > 0 { identifiers_split_apart(a.pre_release) }
+  if b.pre_release.size > 0 { identifiers_split_apart(b.pre_release) }
+  if a.build.size > 0 { identifiers_split_apart(a.build) }
+  if b.build.size > 0 { identifiers_split_apart(b.build) }
+  number_reads_back(a.major, 0)
+  number_reads_back(a.minor, 0)
+  number_reads_back(a.patch, 0)
+  number_reads_back(b.major, 0)
+  number_reads_back(b.minor, 0)
+  number_reads_back(b.patch, 0)
 }
 
 pub proof fn parsed_version_reads_back(text: Str) {
