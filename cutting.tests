@@ -11,6 +11,11 @@ fn decision(text: Str, channel: Str? = none, target: Str? = none) -> Text {
     + release.decided_by.summary
 }
 
+// Puts these lines below an unreleased fix, so that they begin on line 4.
+fn below_a_fix(lines: Str) -> Text { "## [Unreleased] / ### Fixed / - A / {lines} / ## [1.4.2]" }
+
+const just_the_fix = "1.4.3 by line 3, fix: A"
+
 test "an ordinary release, which can't be cut twice" {
   before = """
     # Changelog
@@ -102,6 +107,47 @@ test "a marked entry is breaking, unless it's in a code block" {
   expect cut(
     "{top} / {example} / + {summary} / ## [3.1.4]"
   ) fails InvalidChangelog.unclosed_code_block(4)
+}
+
+test "a line that begins with inline code doesn't open a code block" {
+  expect decision(below_a_fix("```a``` is gone: / - BREAKING: B / ```b``` replaces it"))
+    == "2.0.0 by line 5, breaking: BREAKING: B"
+}
+
+test "a code block runs to a line of its own character that's at least as long" {
+  closed = each(
+    "~~~ / ## [9.0.0] / ~~~",
+    "````md / ``` / ## [9.0.0] / ``` / ````",
+    "~~~ / ## [9.0.0] / <!-- / ~~~~",
+  )
+
+  expect decision(below_a_fix(closed)) == just_the_fix
+}
+
+test "a code block that's never closed is refused" {
+  expect cut(
+    below_a_fix(each("~~~~ / ## [9.0.0] / ~~~", "~~~ / ~~~ sh", "``` / ~~~", "``` /  ```"))
+  ) fails InvalidChangelog.unclosed_code_block(4)
+}
+
+test "a comment decides nothing, and is kept" {
+  comment =
+    each("<!-- / ### Removed / - Example / -->", "<!-- / ### Removed / - Example / ~~~ / -->")
+  expect decision(below_a_fix(comment)) == just_the_fix
+  expect cut(below_a_fix(comment)).text.contains(comment.replace(" / ", "\n"))
+}
+
+test "a comment can end on its first line, but has to end" {
+  expect decision(below_a_fix("{each("<!-- note -->", "<!-->")} / ### Added / - B"))
+    == "1.5.0 by line 6, feature: B"
+  expect cut(below_a_fix("<!-- / - B")) fails InvalidChangelog.unclosed_comment(4)
+}
+
+test "a divider or a comment is a group's text, and not an entry" {
+  expect cut(
+    below_a_fix("### Removed / {each("* * *", "<!-- none -->")}")
+  ) fails InvalidChangelog.group_without_entry(4)
+  expect cut("## [Unreleased] / - - - / ## [1.4.2]") fails Refusal.no_entries
 }
 
 test "a first release, with CRLF and no final line ending" {

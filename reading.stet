@@ -9,6 +9,7 @@ pub type InvalidChangelog =
   | bad_date
   | no_section
   | unclosed_code_block(Int)
+  | unclosed_comment(Int)
   | bad_heading(Int)
   | unknown_group(Int)
   | entry_outside_group(Int)
@@ -21,6 +22,7 @@ InvalidChangelog is Shown {
       :no_section => "a changelog needs a section that starts with the line ## [Unreleased]"
       :unclosed_code_block(line) =>
         "line {line}: a code block must be closed by a line that begins with ```"
+      :unclosed_comment(line) => "line {line}: a comment must be closed by -->"
       :bad_heading(line) =>
         "line {line}: the first section's heading must be ## [Unreleased], and each other must be "
           + "a version, as in ## [1.4.2], alone or followed by a space"

@@ -94,6 +94,7 @@ test "each fault has a message that says what's expected" {
       InvalidChangelog.unclosed_code_block(4),
       "line 4: a code block must be closed by a line that begins with ```",
     ),
+    (InvalidChangelog.unclosed_comment(4), "line 4: a comment must be closed by -->"),
     (
       InvalidChangelog.bad_heading(5),
       "line 5: the first section's heading must be ## [Unreleased], and each other must be "
