@@ -294,6 +294,11 @@ type Digit = Int where 0 <= it <= 1
 type Channel = beta | rc
 type TargetDigit = Int where 0 <= it <= 2
 type Target = (TargetDigit, TargetDigit, TargetDigit)
+type FenceSize = Int where 3 <= it <= 5
+type Quoting = backticks(FenceSize) | tildes(FenceSize) | comment
+
+// A line that might be taken for the end of a block, or for the start of another.
+type Decoy = shorter | other_fence | indented | with_text | comment_start | comment_end
 
 type Row =
   | unreleased
@@ -304,7 +309,18 @@ type Row =
   | prose
   | blank
   | link
-  | example  // A code block that holds a heading, an entry and a link.
+  | example(Quoting, Decoy)  // A block that holds a decoy, headings, an entry and a link.
+  | lookalike(Lookalike)
+
+// Text that might be taken for an entry, or for the start of a block.
+table Lookalike | spelled: Str {
+  stars         | "* * *"
+  dashes        | "- --  -"
+  inline_code   | "```a``` is gone"
+  short_fence   | "~~"
+  short_comment | "<!-- BREAKING -->"
+  late_comment  | "See <!--"
+}
 
 // Most groups come with an entry, or nearly every changelog would be refused.
 type Piece = change(Kind) | pre_release(Digit, Digit, Channel) | row(Row)
@@ -345,12 +361,38 @@ fn spell(row: Row, end: Str) -> Text {
     :prose => "  - BREAKING"
     :blank => " "
     :link => "[unreleased]: u/compare/v0.0.1...HEAD"
-    :example => ["```", "## [9.0.0]", "- BREAKING", spell(:link, end), "```"].join(end)
+    :example(quoting, decoy) => example_lines(quoting, decoy).join(end)
+    :lookalike(lookalike) => lookalike.spelled
   }
 }
 
+fn example_lines(quoting: Quoting, decoy: Decoy) -> List<Text> {
+  (opening, closing): (Text, Text) = match quoting {
+    :backticks(size) => ("`".repeat(size) + "md ~ BREAKING", "`".repeat(size))
+    :tildes(size) => ("~".repeat(size) + " `md`", "~".repeat(size + 1) + " ")
+    :comment => ("<!-- BREAKING", "The end --> BREAKING")
+  }
+
+  fence = match quoting {
+    :backticks(size) => "`".repeat(size)
+    :tildes(size) => "~".repeat(size)
+    :comment => "```"
+  }
+
+  decoy_line: Text = match decoy {
+    :shorter => fence[1..]
+    :other_fence => if quoting is :tildes(_) { "``````" } else { "~~~~~~" }
+    :indented => " {fence}"
+    :with_text => "{fence} sh"
+    :comment_start => "<!--"
+    :comment_end => if quoting is :comment { "-- >" } else { "-->" }
+  }
+
+  [opening, decoy_line, "## [9.0.0]", "### Removed", "- BREAKING", spell(:link, ""), closing]
+}
+
 fn line_of(rows: [Row], index: Size) -> Int {
-  1 + rows[..index].sum(row => if row is :example { 5 } else { 1 })
+  1 + rows[..index].sum(row => spell(row, "\n").count("\n") + 1)
 }
 
 fn is_section(row: Row) -> Bool { row is :unreleased | :release(_, _, _, _) }
@@ -528,6 +570,21 @@ test "each pair of earlier releases is followed as the model says" {
   for channel in [none, some("beta"), some("rc")] {
     for target in [none, some("0.1.1"), some("1.0.0"), some("1.1.1"), some("2.0.0")] {
       check_against_model(rows, channel, target, "\n", "")
+    }
+  }
+}
+
+test "what's quoted in a block, or only looks like markup, changes nothing wherever it stands" (
+  quoting: Quoting,
+  decoy: Decoy,
+  lookalike: Lookalike,
+) {
+  rows: List<Row> = [:unreleased, :group(:fix), :entry(false), :release(1, 0, 0, none), :link]
+  for extra in [Row.example(quoting, decoy), :lookalike(lookalike)] {
+    for at in 0..=rows.size {
+      var longer = copy rows
+      longer.insert(at, extra)
+      check_against_model(longer, none, none, "\n", "")
     }
   }
 }
