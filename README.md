@@ -115,7 +115,10 @@ Lines end in LF or CRLF. Trailing spaces are ignored, so an empty bullet is only
 - A line that begins with `### ` starts a group, which gives its entries their kind.
 - A line that begins with `- `, `* ` or `+ ` is an entry, and the rest of that line, trimmed, is its summary. If that begins with `BREAKING` in capitals, or with `**Breaking` in any letter case, the entry is breaking in any group.
 - **Indented lines decide nothing.** A nested bullet isn't an entry, even if it says `BREAKING`, so give each breaking change an unindented line of its own.
-- A line that begins with three backticks opens or closes a code block. Nothing inside one is a heading, an entry or a link.
+- A divider, which is three or more `*` or three or more `-` with only spaces between them, isn't an entry.
+- A line that begins with three or more tildes opens a code block. So does one that begins with three or more backticks and has no other backtick. Only an unindented line of that character alone, at least as many times, closes it.
+- A line that begins with `<!--` opens a comment, which runs through the whole of the first line that holds `-->`, perhaps the same one.
+- Nothing in a code block or a comment is a heading, an entry or a link, or opens another. It's still a group's text.
 
 | Group | Kind |
 |-|-|
@@ -135,13 +138,14 @@ So a pre-release can become final, or change its channel, with nothing new. But 
 - Added lines end as the text's first line does. A text without a final line ending stays without one.
 
 ### What's refused
-These come before any `Refusal`, and in this order, except that of the last three, the one on the earliest line is reported. Those three are only looked for in the sections that count. `line` is the number of the earliest line with that fault, and is in the message too.
+These come before any `Refusal`, and in this order, except that of the three about groups, the one on the earliest line is reported. Those three are only looked for in the sections that count. `line` is the number of the earliest line with that fault, and is in the message too.
 
 | `InvalidChangelog` | When |
 |-|-|
 | `bad_date` | The date isn't a real day, written as YYYY-MM-DD. |
 | `no_section` | There's no section. |
 | `unclosed_code_block(line)` | The code block that opens on that line is never closed. |
+| `unclosed_comment(line)` | The comment that opens on that line is never closed. |
 | `bad_heading(line)` | A section's heading doesn't fit. |
 | `unknown_group(line)` | A group isn't in the table above. |
 | `entry_outside_group(line)` | An entry isn't in any group. |

@@ -12,7 +12,7 @@ import time
 import ./changelog { decides, most_serious_kind }
 import ./lines {
   classify, has_unreleased_entry, is_above_headings, is_first_section, is_heading_of,
-  is_last_version, is_last_version_at, is_outside_code,
+  is_last_version, is_last_version_at, is_outside_blocks,
 }
 import ./reading { read_outline }
 import ./version {

@@ -55,7 +55,7 @@ pub fn cut_release(
   prove if outline.has_unreleased_entries { has_unreleased_entry(before) }
   prove if not outline.has_unreleased_entries {
     any index in 0..before.size {
-      is_outside_code(before, index)
+      is_outside_blocks(before, index)
         and is_heading_of(before[index], outline.last)
         and lines[index] == :section(:release(outline.last))
     }

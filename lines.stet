@@ -5,46 +5,88 @@ import ./version { Version, is_lower, spelling, spelling_has_no_fault, spelling_
 
 pub type Heading = unreleased | release(Version) | malformed
 
+// A code block holds the character and the length of the fence that opened it.
+pub type Block = code(u8, Size) | comment
+
 pub type Line =
   | section(Heading)
   | group(Kind?)  // An unknown group has no kind.
   | entry(Str)
-  | fence
-  | code
+  | opening(Block)
+  | enclosed  // It's inside a block, or is a whole comment by itself.
+  | closing
   | text
   | blank
 
 // Takes a text that was split at each LF.
 pub fn classify(lines: [Str]) -> List<Line> {
   claim result.size == lines.size
-  claim every index, line in result { describes(line, lines[index], is_outside_code(lines, index)) }
+  claim every index, line in result {
+    describes(line, lines[index], is_outside_blocks(lines, index))
+  }
 
-  var classified = List<Line>(), is_in_code = false
+  var classified = List<Line>(), open: Block? = none
   for index, line in lines {
     invariant classified.size == index
-    invariant is_in_code != is_outside_code(lines, index)
+    invariant nesting_of(open) == nesting_at(lines, index)
 
-    found = classify_line(line)
-    if found is :fence { is_in_code = not is_in_code }
-    classified.push(if is_in_code and found is not :fence { :code } else { found })
+    if open is some(block) {
+      if closes(line, block) { open = none }
+      classified.push(if open is none { :closing } else { :enclosed })
+    } else {
+      found = classify_line(line)
+      if found is :opening(block) { open = block }
+      classified.push(found)
+    }
   }
 
   classified
 }
 
+// Takes a line that isn't in a block.
 fn classify_line(line: Str) -> Line {
-  claim (result is :fence) == is_fence(line)
+  claim nesting_after(:outside, line)
+    == if result is :opening(block) { nesting_of(block) } else { :outside }
   claim describes(result, line, true)
 
   content = without_mark(line).trim_end()
-  if content.starts_with("```") { return :fence }
+  if read_fence(content) is some(block) { return :opening(block) }
+  if content.starts_with("<!--") {
+    return if closes(line, :comment) { :enclosed } else { :opening(:comment) }
+  }
+
   if content.strip_prefix("## ") is some(title) { return :section(read_heading(title)) }
   if content.strip_prefix("### ") is some(name) { return :group(kind_of_group(name.lower_ascii())) }
+  if is_divider(content) { return :text }
   for bullet in ["- ", "* ", "+ "] {
     if content.strip_prefix(bullet) is some(summary) { return :entry(summary.trim()) }
   }
 
   if content.is_empty() { :blank } else { :text }
+}
+
+fn read_fence(content: Str) -> Block? {
+  if content.starts_with("~~~") { return :code('~', content.bytes.skip(0, "~")) }
+  if not content.starts_with("```") { return none }
+
+  // With another backtick, the line only begins with inline code.
+  size = content.bytes.skip(0, "`")
+  if content.bytes[size..].has('`') { none } else { :code('`', size) }
+}
+
+fn closes(line: Str, block: Block) -> Bool {
+  content = without_mark(line).trim_end()
+  match block {
+    :code(character, size) => content.size >= size and content.bytes.all(byte => byte == character)
+    :comment => content.contains("-->")
+  }
+}
+
+fn is_divider(content: Str) -> Bool {
+  [first, ..] = content.bytes else return false
+  first is '*' | '-'
+    and content.bytes.all(byte => byte == first or byte == ' ')
+    and content.bytes.count(byte => byte == first) >= 3
 }
 
 // Some editors begin a file with a byte order mark, which would hide a heading there.
@@ -101,20 +143,50 @@ pub spec fn unmarked(line: [u8]) -> [u8] {
 
 pub spec fn content_of(line: [u8]) -> [u8] { unmarked(line).trim_end_chars(whitespace) }
 
-pub spec fn is_fence(line: [u8]) -> Bool { content_of(line).starts_with("```") }
+pub spec type Nesting = outside | in_code(u8, Int) | in_comment
 
-pub spec fn is_outside_code(lines: [[u8]], index: Int) -> Bool {
-  0 <= index <= lines.size and lines[..index].count(line => is_fence(line)) % 2 == 0
+// Which block is open at the start of the line with this index.
+pub spec fn nesting_at(lines: [[u8]], index: Int) -> Nesting {
+  if index <= 0 or index > lines.size { return :outside }
+  nesting_after(nesting_at(lines, index - 1), lines[index - 1])
+}
+
+pub spec fn nesting_after(nesting: Nesting, line: [u8]) -> Nesting {
+  content = content_of(line)
+  if nesting is :in_code(character, size) {
+    is_closed = content.size >= size and every byte in content { byte == character }
+    if is_closed { :outside } else { nesting }
+  } else if nesting is :in_comment or content.starts_with("<!--") {
+    if content.contains("-->") { :outside } else { :in_comment }
+  } else if content.starts_with("~~~") {
+    :in_code('~', content.skip(0, "~"))
+  } else if content.starts_with("```") and not content[content.skip(0, "`")..].has('`') {
+    :in_code('`', content.skip(0, "`"))
+  } else {
+    :outside
+  }
+}
+
+spec fn nesting_of(open: Block?) -> Nesting {
+  match open {
+    some(:code(character, size)) => :in_code(character, size)
+    some(:comment) => :in_comment
+    none => :outside
+  }
+}
+
+pub spec fn is_outside_blocks(lines: [[u8]], index: Int) -> Bool {
+  0 <= index <= lines.size and nesting_at(lines, index) is :outside
 }
 
 pub spec fn is_section(line: [u8]) -> Bool { content_of(line).starts_with("## ") }
 
 pub spec fn is_first_section(lines: [[u8]], index: Int) -> Bool {
   0 <= index < lines.size
-    and is_outside_code(lines, index)
+    and is_outside_blocks(lines, index)
     and is_section(lines[index])
     and every earlier in 0..index {
-      not (is_outside_code(lines, earlier) and is_section(lines[earlier]))
+      not (is_outside_blocks(lines, earlier) and is_section(lines[earlier]))
     }
 }
 
@@ -126,9 +198,18 @@ spec fn is_title_of(title: [u8], version: Version) -> Bool {
   title.cut(' ').0 == ['['] + spelling(version) + [']']
 }
 
-pub spec fn is_entry(line: [u8]) -> Bool { content_of(line) is ['-' | '*' | '+', ' ', ..] }
+pub spec fn is_entry(line: [u8]) -> Bool {
+  content = content_of(line)
+  content is ['-' | '*' | '+', ' ', ..]
+    and not is_row_of(content, '-')
+    and not is_row_of(content, '*')
+}
 
-// Whether the code's reading of a line agrees with the claims'. A live line is outside code blocks.
+spec fn is_row_of(content: [u8], mark: u8) -> Bool {
+  content.count(byte => byte == mark) >= 3 and every byte in content { byte == mark or byte == ' ' }
+}
+
+// Whether the code's reading of a line agrees with the claims'. A live line is outside any block.
 pub spec fn describes(found: Line, line: [u8], is_live: Bool) -> Bool {
   (found is :section(_)) == (is_live and is_section(line))
     and (found is :entry(_)) == (is_live and is_entry(line))
@@ -142,7 +223,7 @@ pub spec fn describes(found: Line, line: [u8], is_live: Bool) -> Bool {
 pub spec fn is_above_headings(lines: [[u8]], version: Version) -> Bool {
   every index, line in lines {
     every other: Version {
-      if is_outside_code(lines, index) and is_heading_of(line, other) { is_lower(other, version) }
+      if is_outside_blocks(lines, index) and is_heading_of(line, other) { is_lower(other, version) }
     }
   }
 }
@@ -154,11 +235,11 @@ pub spec fn is_last_version(lines: [[u8]], version: Version) -> Bool {
 
 pub spec fn is_last_version_at(lines: [[u8]], index: Int, version: Version) -> Bool {
   0 <= index < lines.size
-    and is_outside_code(lines, index)
+    and is_outside_blocks(lines, index)
     and is_heading_of(lines[index], version)
     and every at, line in lines {
       every other: Version {
-        if at != index and is_outside_code(lines, at) and is_heading_of(line, other) {
+        if at != index and is_outside_blocks(lines, at) and is_heading_of(line, other) {
           is_lower(other, version)
         }
       }
@@ -170,10 +251,10 @@ pub spec fn has_unreleased_entry(lines: [[u8]]) -> Bool {
   any first in 0..lines.size {
     any index in first + 1..lines.size {
       is_first_section(lines, first)
-        and is_outside_code(lines, index)
+        and is_outside_blocks(lines, index)
         and is_entry(lines[index])
         and every between in first + 1..index {
-          not (is_outside_code(lines, between) and is_section(lines[between]))
+          not (is_outside_blocks(lines, between) and is_section(lines[between]))
         }
     }
   }

@@ -60,8 +60,21 @@ test "trailing whitespace and a byte order mark are ignored" {
 }
 
 test "nothing in a code block is a heading or an entry" {
-  expect classify(["```md", "## [9.0.0]", "### Removed", "- A", "", "````", "- B", ""])
-    == [:fence, :code, :code, :code, :code, :fence, :entry("B"), :blank]
+  expect classify(["```md", "## [9.0.0]", "### Removed", "- A", "", "````", "- B", ""]) == [
+    :opening(:code('`', 3)),
+    :enclosed,
+    :enclosed,
+    :enclosed,
+    :enclosed,
+    :closing,
+    :entry("B"),
+    :blank,
+  ]
+}
+
+test "a divider has three or more of one mark, and only spaces between them" {
+  expect classify_line(each("- - -", "* * *", "-   --", "* ** *", "---")) == :text
+  expect classify_line(each("- -", "* *", "+ + +", "- * *", "- - - A", "- -\t-")) is :entry(_)
 }
 
 test is_marked_breaking {

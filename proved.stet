@@ -4,7 +4,7 @@
 must be proved
 
 import ./bumper { BuildIdentifier, Entry, Refusal, Release, Version, cut_release, next }
-import ./lines { has_unreleased_entry, is_heading_of, is_last_version, is_outside_code }
+import ./lines { has_unreleased_entry, is_heading_of, is_last_version, is_outside_blocks }
 import ./writing { release_reads_back }
 
 // Whether a dependency on ^installed, such as ^1.4.2 or ^0.4.2, covers the other version's numbers.
@@ -148,7 +148,9 @@ pub proof fn cut_release_hides_no_change(
 ) {
   spec lines = text.bytes.parts('\n')
 
-  require index < lines.size, is_outside_code(lines, index), is_heading_of(lines[index], installed)
+  require index < lines.size,
+    is_outside_blocks(lines, index),
+    is_heading_of(lines[index], installed)
   require installed.pre_release.is_empty()
 
   claim if cut_release(text, date, channel, build, target) returns release

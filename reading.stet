@@ -21,7 +21,8 @@ InvalidChangelog is Shown {
       :bad_date => "the date must be a real one, written as YYYY-MM-DD"
       :no_section => "a changelog needs a section that starts with the line ## [Unreleased]"
       :unclosed_code_block(line) =>
-        "line {line}: a code block must be closed by a line that begins with ```"
+        "line {line}: a code block must be closed by an unindented line of just backticks or just "
+          + "tildes, whichever opened it, and at least as many"
       :unclosed_comment(line) => "line {line}: a comment must be closed by -->"
       :bad_heading(line) =>
         "line {line}: the first section's heading must be ## [Unreleased], and each other must be "
@@ -75,7 +76,7 @@ pub fn read_outline(lines: [Line]) -> Outline fails InvalidChangelog {
   }
 
   unreleased_index = lines.find_where(line => line is :section(_)) else fail :no_section
-  check_code_blocks(lines)
+  check_blocks(lines)
   check_headings(lines, unreleased_index)
 
   last = greatest_version(lines) else Version { major: 0, minor: 0, patch: 0 }
@@ -90,15 +91,14 @@ pub fn read_outline(lines: [Line]) -> Outline fails InvalidChangelog {
   }
 }
 
-fn check_code_blocks(lines: [Line]) fails InvalidChangelog {
-  var opening: Size? = none
-  for index, line in lines {
-    if line is :fence {
-      opening = if opening is none { index } else { none }
+fn check_blocks(lines: [Line]) fails InvalidChangelog {
+  index = lines.find_last_where(line => line is :opening(_) | :closing) else return
+  if lines[index] is :opening(block) {
+    match block {
+      :code(_, _) => fail :unclosed_code_block(index + 1)
+      :comment => fail :unclosed_comment(index + 1)
     }
   }
-
-  if opening is some(index) { fail :unclosed_code_block(index + 1) }
 }
 
 fn check_headings(lines: [Line], first_index: Size) fails InvalidChangelog {
@@ -201,7 +201,7 @@ fn group_has_only_text(below_heading: [Line]) -> Bool {
     match line {
       :section(_) | :group(_) => break
       :entry(_) => return false
-      :fence | :code | :text => has_text = true
+      :opening(_) | :enclosed | :closing | :text => has_text = true
       :blank => {}
     }
   }

@@ -46,11 +46,12 @@ test "what's above the first section, or in a section that doesn't count, isn't 
   expect outline.unreleased_index == 5 and outline.changes.entries.is_empty()
 }
 
-test "a missing section comes first, then an open code block, then a heading" {
+test "a missing section comes first, then an open block, then a heading" {
   expect outline_of(
     each("", "# Changelog / - Something", "``` / ## [Unreleased]")
   ) fails :no_section
   expect outline_of("## Oops / ``` / ``` / ```sh / - A") fails :unclosed_code_block(4)
+  expect outline_of("## Oops / <!-- / --> / <!-- / ```") fails :unclosed_comment(4)
   expect outline_of("## [Unreleased] / - A / ## [1.4.2] / ## Oops / ## Oops") fails :bad_heading(4)
 }
 
@@ -92,7 +93,8 @@ test "each fault has a message that says what's expected" {
     ),
     (
       InvalidChangelog.unclosed_code_block(4),
-      "line 4: a code block must be closed by a line that begins with ```",
+      "line 4: a code block must be closed by an unindented line of just backticks or just tildes, "
+        + "whichever opened it, and at least as many",
     ),
     (InvalidChangelog.unclosed_comment(4), "line 4: a comment must be closed by -->"),
     (

@@ -4,8 +4,8 @@ part proofs/writing
 
 import ./lines {
   Line, content_of, has_unreleased_entry, is_above_headings, is_entry, is_last_version,
-  is_last_version_at, is_fence, is_first_section, is_heading_of, is_outside_code, is_section,
-  is_unreleased_label, unmarked, without_mark,
+  is_last_version_at, nesting_after, nesting_at, is_first_section, is_heading_of, is_outside_blocks,
+  is_section, is_unreleased_label, unmarked, without_mark,
 }
 import ./version { Version, first_fault, is_lower, spelling, spelling_is_one_word }
 
@@ -28,7 +28,7 @@ pub fn add_release(
     and is_first_section(text_lines, unreleased_index)
     and (every line in text_lines { not line.has('\n') })
     and every index, line in lines {
-      if line is :text { is_outside_code(text_lines, index) }
+      if line is :text { is_outside_blocks(text_lines, index) }
     }
 
   claim if is_well_read and not date.has('\n') {
@@ -171,7 +171,7 @@ pub spec fn is_link_moved(before: [[u8]], after: [[u8]], index: Int, version: Ve
     and after.size == before.size + 1
     and after[..index] == before[..index]
     and after[index + 2..] == before[index + 1..]
-    and is_outside_code(before, index)
+    and is_outside_blocks(before, index)
     and is_relinked(before[index], after[index], version, index == before.size - 1)
     and after[index + 1].starts_with("[" + spelling(version) + "]: ")
 }

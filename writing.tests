@@ -42,6 +42,7 @@ test "a line that only resembles the link is passed over" {
     " [Unreleased]: u/compare/v1.4.2...HEAD",
     "[Next]: u/compare/v1.4.2...HEAD",
     "```\n[Unreleased]: u/compare/v1.4.2...HEAD\n```",
+    "<!--\n[Unreleased]: u/compare/v1.4.2...HEAD\n-->",
   )
 
   expect with_release("## [Unreleased]\n{other}\n") == "## [Unreleased]\n\n{heading}\n{other}\n"

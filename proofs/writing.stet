@@ -3,7 +3,22 @@
 
 part of writing
 
-spec fn is_plain(line: [u8]) -> Bool { not is_fence(line) and not is_section(line) }
+spec fn opens_no_block(line: [u8]) -> Bool { nesting_after(:outside, line) is :outside }
+
+spec fn is_plain(line: [u8]) -> Bool { opens_no_block(line) and not is_section(line) }
+
+// Two texts that are in the same block stay so, for as long as their lines are the same.
+proof fn same_lines_nest_alike(a: [[u8]], a_start: Int, b: [[u8]], b_start: Int, size: Int) {
+  require 0 <= size, 0 <= a_start <= a.size - size, 0 <= b_start <= b.size - size
+  require nesting_at(a, a_start) == nesting_at(b, b_start)
+  require every at in b_start..b_start + size { b[at] == a[at - b_start + a_start] }
+  decreases size
+  claim every at in b_start..=b_start + size {
+    nesting_at(b, at) == nesting_at(a, at - b_start + a_start)
+  }
+
+  if size > 0 { same_lines_nest_alike(a, a_start, b, b_start, size - 1) }
+}
 
 proof fn relinked_line_is_plain(before: [u8], after: [u8], version: Version, was_last: Bool) {
   require is_relinked(before, after, version, was_last)
@@ -16,11 +31,12 @@ proof fn link_moves_no_section(before: [[u8]], after: [[u8]], index: Int, versio
   require is_link_moved(before, after, index, version)
   claim is_plain(before[index]) and is_plain(after[index]) and is_plain(after[index + 1])
   claim every at in 0..index {
-    after[at] == before[at] and is_outside_code(after, at) == is_outside_code(before, at)
+    after[at] == before[at] and is_outside_blocks(after, at) == is_outside_blocks(before, at)
   }
 
   claim every at in index + 2..after.size {
-    after[at] == before[at - 1] and is_outside_code(after, at) == is_outside_code(before, at - 1)
+    after[at] == before[at - 1]
+      and is_outside_blocks(after, at) == is_outside_blocks(before, at - 1)
   }
 
   claim every first in 0..before.size {
@@ -31,8 +47,10 @@ proof fn link_moves_no_section(before: [[u8]], after: [[u8]], index: Int, versio
 
   relinked_line_is_plain(before[index], after[index], version, index == before.size - 1)
   prove is_plain(after[index + 1])
+  same_lines_nest_alike(before, 0, after, 0, index)
+  same_lines_nest_alike(before, index + 1, after, index + 2, before.size - index - 1)
   prove every at in index + 2..after.size {
-    is_outside_code(after, at) == is_outside_code(before, at - 1)
+    is_outside_blocks(after, at) == is_outside_blocks(before, at - 1)
   }
 }
 
@@ -70,17 +88,21 @@ proof fn added_section_reads_back(
   prove is_above_headings(kept, version)
 
   added_heading_is_read(after[index + 2], version, date + after[index + 1])
-  prove after[..index + 2] == after[..index] + [after[index], after[index + 1]]
-  prove is_outside_code(after, index + 2)
-  prove every at in 0..=index { after[..at] == kept[..at] and after[at] == kept[at] }
+  prove opens_no_block(after[index]) and opens_no_block(after[index + 1])
+  prove is_outside_blocks(after, index + 1)
+  prove is_outside_blocks(after, index + 2)
+  prove is_outside_blocks(after, index + 3)
+  prove every at in 0..=index { after[at] == kept[at] }
+  same_lines_nest_alike(kept, 0, after, 0, index + 1)
+  same_lines_nest_alike(kept, index + 1, after, index + 3, kept.size - index - 1)
   prove every at in index + 3..after.size {
-    after[at] == kept[at - 2] and is_outside_code(after, at) == is_outside_code(kept, at - 2)
+    after[at] == kept[at - 2] and is_outside_blocks(after, at) == is_outside_blocks(kept, at - 2)
   }
 }
 
 proof fn added_heading_is_read(line: [u8], version: Version, rest: [u8]) {
   require line == "## [" + spelling(version) + "] - " + rest
-  claim is_heading_of(line, version) and not is_fence(line) and not is_entry(line)
+  claim is_heading_of(line, version) and opens_no_block(line) and not is_entry(line)
 
   spec label = ['['] + spelling(version) + [']']
   spelling_is_one_word(version)
