@@ -202,9 +202,52 @@ test "a bad channel or bad build metadata is reported ahead of having nothing ne
   ) fails Refusal.bad_build
 }
 
-test "an indented line decides nothing" {
-  expect decision("## [Unreleased] / ### Fixed / - A /   - BREAKING: B / ## [1.4.2]")
-    == "1.4.3 by line 3, fix: A"
+test "an indented line isn't an entry" {
+  expect decision("## [Unreleased] / ### Fixed /   - B / - A / ## [1.4.2]")
+    == "1.4.3 by line 4, fix: A"
+}
+
+test "a line that warns is refused if no entry is breaking, even with a bad channel" {
+  warning = each(
+    "- Breaking: B",
+    "BREAKING CHANGE: B",
+    "1. BREAKING: B",
+    "- **api:** BREAKING B",
+    "- [**breaking**] B",
+    "- Breaking change: B",
+    "#### Breaking changes / - B",
+    "  - BREAKING: B",
+  )
+
+  expect cut(below_a_fix(warning), each(none, "a.b")) fails InvalidChangelog.unmarked_breaking(4)
+}
+
+test "a warning comes last among a changelog's faults" {
+  expect cut(below_a_fix("- Breaking: B / ### Misc")) fails InvalidChangelog.unknown_group(5)
+}
+
+test "a warning under a pre-release counts" {
+  expect cut(
+    below_a_fix("## [1.5.0-rc.1] / ### Added / - Breaking: B")
+  ) fails InvalidChangelog.unmarked_breaking(6)
+}
+
+test "other uses of the word, a heading, a comment and an old section don't warn" {
+  harmless = each(
+    "- Breaking out of a loop no longer leaks",
+    "There are no breaking changes.",
+    "### BREAKING",
+    "<!-- BREAKING: B -->",
+    "## [1.4.1] / ### Fixed / - Breaking: B",
+    "## [1.4.3-rc.1] BREAKING",
+  )
+
+  expect decision(below_a_fix(harmless)) == just_the_fix
+}
+
+test "a warning is no fault if an entry is breaking" {
+  expect decision(below_a_fix("- Breaking: B / ### Removed / - C"))
+    == "2.0.0 by line 6, breaking: C"
 }
 
 test "a target goes into the heading and the links, and can't be cut twice" {

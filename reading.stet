@@ -14,6 +14,7 @@ pub type InvalidChangelog =
   | unknown_group(Int)
   | entry_outside_group(Int)
   | group_without_entry(Int)
+  | unmarked_breaking(Int)
 
 InvalidChangelog is Shown {
   fn text(self) -> Text {
@@ -34,6 +35,9 @@ InvalidChangelog is Shown {
       :group_without_entry(line) =>
         "line {line}: a group with text needs an entry, which is an unindented line that begins "
           + "with -, * or +, a space and a summary"
+      :unmarked_breaking(line) =>
+        "line {line}: this warns of a breaking change, but no entry is breaking, so add one that "
+          + "begins with BREAKING or is under ### Breaking, or else reword this line"
     }
   }
 }

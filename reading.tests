@@ -116,6 +116,11 @@ test "each fault has a message that says what's expected" {
       "line 8: a group with text needs an entry, which is an unindented line that begins with "
         + "-, * or +, a space and a summary",
     ),
+    (
+      InvalidChangelog.unmarked_breaking(9),
+      "line 9: this warns of a breaking change, but no entry is breaking, so add one that begins "
+        + "with BREAKING or is under ### Breaking, or else reword this line",
+    ),
   )
 
   expect "{fault}" == message
