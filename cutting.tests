@@ -349,11 +349,22 @@ type Row =
   | group(Kind)
   | unknown_group
   | entry(Bool)  // Whether it's marked as breaking.
+  | warning_entry
   | prose
+  | warning(Warning)
   | blank
   | link
   | example(Quoting, Decoy)  // A block that holds a decoy, headings, an entry and a link.
   | lookalike(Lookalike)
+
+table Warning | spelled: Str {
+  nested      | "  - BREAKING"
+  sentence    | "A Breaking change"
+  title       | "#### Breaking Changes"
+  with_colon  | "1. bReaking: A"
+  in_brackets | "[BreakinG] A"
+  in_stars    | "*breaking*"
+}
 
 // Text that might be taken for an entry, or for the start of a block.
 table Lookalike | spelled: Str {
@@ -401,7 +412,9 @@ fn spell(row: Row, end: Str) -> Text {
     :group(kind) => "### {group_name(kind)}"
     :unknown_group => "### Misc"
     :entry(is_marked) => if is_marked { "* BREAKING" } else { "- Breaking" }
-    :prose => "  - BREAKING"
+    :warning_entry => "- Breaking: A"
+    :prose => "  - Breaking out, and no breaking changes"
+    :warning(warning) => warning.spelled
     :blank => " "
     :link => "[unreleased]: u/compare/v0.0.1...HEAD"
     :example(quoting, decoy) => example_lines(quoting, decoy).join(end)
@@ -438,6 +451,8 @@ fn line_of(rows: [Row], index: Size) -> Int {
   1 + rows[..index].sum(row => spell(row, "\n").count("\n") + 1)
 }
 
+fn is_entry(row: Row) -> Bool { row is :entry(_) | :warning_entry }
+
 fn is_section(row: Row) -> Bool { row is :unreleased | :release(_, _, _, _) }
 
 fn is_heading(row: Row) -> Bool { is_section(row) or row is :group(_) | :unknown_group }
@@ -453,6 +468,7 @@ fn model(rows: [Row], channel: Str?, target: Version?) -> (Release, Int) {
 
   versions = rows.filter_map(version_of)
   var entries = List<Entry>(), entry_lines = List<Int>(), has_unreleased = false
+  var warning_lines = List<Int>()
   for index, row in rows {
     section = rows[..index].last_where(is_section) else continue
     if version_of(section) is some(version)
@@ -465,20 +481,25 @@ fn model(rows: [Row], channel: Str?, target: Version?) -> (Release, Int) {
     below = rows[index + 1..]
     body = below[..below.find_where(is_heading) else below.size]
     if row is :unknown_group { fail InvalidChangelog.unknown_group(line) }
-    if row is :group(_) and body.any(it => it != :blank) and not body.any(it => it is :entry(_)) {
+    if row is :group(_) and body.any(it => it != :blank) and not body.any(is_entry) {
       fail InvalidChangelog.group_without_entry(line)
     }
 
-    :entry(is_marked) = row else continue
+    if row is :warning(_) | :warning_entry { warning_lines.push(line) }
+    if not is_entry(row) { continue }
     some(:group(kind)) =
       rows[..index].last_where(is_heading) else fail InvalidChangelog.entry_outside_group(line)
     entries.push(Entry {
-      kind: if is_marked { :breaking } else { kind },
+      kind: if row == :entry(true) { :breaking } else { kind },
       summary: spell(row, "")[2..],
     })
 
     entry_lines.push(line)
     if section is :unreleased { has_unreleased = true }
+  }
+
+  if warning_lines is [line, ..] and entries.all(entry => entry.kind != :breaking) {
+    fail InvalidChangelog.unmarked_breaking(line)
   }
 
   last = versions.first_where(version => not versions.any(other => version.precedes(other)))

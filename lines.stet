@@ -209,6 +209,25 @@ spec fn is_row_of(content: [u8], mark: u8) -> Bool {
   content.count(byte => byte == mark) >= 3 and every byte in content { byte == mark or byte == ' ' }
 }
 
+// Whether a line that isn't in a block warns of a breaking change.
+pub spec fn is_warning(line: [u8]) -> Bool {
+  content = content_of(line)
+  nesting_after(:outside, line) is :outside
+    and not content.starts_with("<!--")
+    and not content.starts_with("## ")
+    and not content.starts_with("### ")
+    and any at in 0..content.size { is_warning_at(content, at) }
+}
+
+spec fn is_warning_at(text: [u8], at: Int) -> Bool {
+  appears_at(text, "BREAKING", at)
+    or appears_at(text, "Breaking change", at)
+    or appears_at(text, "Breaking Change", at)
+    or 0 <= at < text.size - 8
+      and text[at..].starts_with_no_case_ascii("breaking")
+      and text[at + 8] is ':' | ']' | '*'
+}
+
 // Whether the code's reading of a line agrees with the claims'. A live line is outside any block.
 pub spec fn describes(found: Line, line: [u8], is_live: Bool) -> Bool {
   (found is :section(_)) == (is_live and is_section(line))
@@ -244,6 +263,31 @@ pub spec fn is_last_version_at(lines: [[u8]], index: Int, version: Version) -> B
         }
       }
     }
+}
+
+// Whether this line is in a section that has no version, or one that's above every stable heading.
+pub spec fn is_in_section_that_counts(lines: [[u8]], index: Int, heading_index: Int) -> Bool {
+  0 <= heading_index < index < lines.size
+    and is_outside_blocks(lines, heading_index)
+    and is_section(lines[heading_index])
+    and (every between in heading_index + 1..index {
+      not (is_outside_blocks(lines, between) and is_section(lines[between]))
+    })
+    and every version: Version {
+      if is_heading_of(lines[heading_index], version) { is_above_stable_headings(lines, version) }
+    }
+}
+
+spec fn is_above_stable_headings(lines: [[u8]], version: Version) -> Bool {
+  every index, line in lines {
+    every stable: Version {
+      if is_outside_blocks(lines, index)
+          and is_heading_of(line, stable)
+          and stable.pre_release.size == 0 {
+        is_lower(stable, version)
+      }
+    }
+  }
 }
 
 // Whether the first section has an entry.
