@@ -17,6 +17,8 @@
 10. The new text reads back with that version as the last and no unreleased entries, so repeating the call on it is refused.
 11. When I give a target, I get a release with exactly those numbers or a refusal, and never other numbers.
 12. A target applies to that one call, and without one the entries alone choose the numbers.
+13. A script that uses the package as README.md shows can be released.
+14. A changelog that warns, in a section that counts, gives a release decided by a breaking entry, or a refusal.
 
 ## Other rules
 - A pre-release of 0.0.0, such as the placeholder 0.0.0-development, is followed by 0.0.0 even after a breaking change.

@@ -114,11 +114,11 @@ Lines end in LF or CRLF. Trailing spaces are ignored, so an empty bullet is only
 - A line that begins with `## ` starts a section. The first must be `## [Unreleased]`. Each other is `## [VERSION]`, alone or followed by a space and anything.
 - A line that begins with `### ` starts a group, which gives its entries their kind.
 - A line that begins with `- `, `* ` or `+ ` is an entry, and the rest of that line, trimmed, is its summary. If that begins with `BREAKING` in capitals, or with `**Breaking` in any letter case, the entry is breaking in any group.
-- **Indented lines decide nothing.** A nested bullet isn't an entry, even if it says `BREAKING`, so give each breaking change an unindented line of its own.
+- An indented line is never an entry, so give each breaking change an unindented line of its own.
 - A divider, which is three or more `*` or three or more `-` with only spaces between them, isn't an entry.
 - A line that begins with three or more tildes opens a code block. So does one that begins with three or more backticks and has no other backtick. Only an unindented line of that character alone, at least as many times, closes it.
 - A line that begins with `<!--` opens a comment, which runs through the whole of the first line that holds `-->`, perhaps the same one.
-- Nothing in a code block or a comment is a heading, an entry or a link, or opens another. It's still a group's text.
+- Nothing in a code block or a comment is a heading, an entry, a link or a warning, or opens another. It's still a group's text.
 
 | Group | Kind |
 |-|-|
@@ -132,13 +132,16 @@ The last version is the greatest in any heading, wherever it stands, or 0.0.0 if
 
 So a pre-release can become final, or change its channel, with nothing new. But while Unreleased has no entries, the last version's own channel is refused with `no_entries`, even with a target.
 
+### Warnings
+A line *warns* if it holds `BREAKING`, `Breaking change` or `Breaking Change`, or holds `breaking` in any letter case directly before `:`, `]` or `*`. Indented lines can warn, and sections' and groups' headings don't. If a section that counts has such a line, and no entry that counts is breaking, the changelog is refused. Mark an entry as breaking, or reword the line.
+
 ### What's written
 - A blank line and `## [VERSION] - YYYY-MM-DD` go directly after the Unreleased heading.
 - The Unreleased link is the first line of the form `[Unreleased]: URL/compare/OLD...HEAD`, where OLD is a version, perhaps after `v`. If there is one, NEW replaces OLD there, and the line `[VERSION]: URL/compare/OLD...NEW` follows it. NEW is the new version, with `v` if OLD has it.
 - Added lines end as the text's first line does. A text without a final line ending stays without one.
 
 ### What's refused
-These come before any `Refusal`, and in this order, except that of the three about groups, the one on the earliest line is reported. Those three are only looked for in the sections that count. `line` is the number of the earliest line with that fault, and is in the message too.
+These come before any `Refusal`, and in this order, except that of the three about groups, the one on the earliest line is reported. Those three and the last are only looked for in the sections that count. `line` is the number of the earliest line with that fault, and is in the message too.
 
 | `InvalidChangelog` | When |
 |-|-|
@@ -150,6 +153,7 @@ These come before any `Refusal`, and in this order, except that of the three abo
 | `unknown_group(line)` | A group isn't in the table above. |
 | `entry_outside_group(line)` | An entry isn't in any group. |
 | `group_without_entry(line)` | The group whose heading is on that line has text but no entry. Any line that isn't blank is text. |
+| `unmarked_breaking(line)` | That line [warns](#warnings), and no entry that counts is breaking. |
 
 ## Why a text isn't a version
 The build metadata is whatever follows the first `+`, and the pre-release is whatever follows the first `-` before that. The rest is split at its dots, to give the numbers.

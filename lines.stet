@@ -15,7 +15,7 @@ pub type Line =
   | opening(Block)
   | enclosed  // It's inside a block, or is a whole comment by itself.
   | closing
-  | text
+  | text(Str)
   | blank
 
 // Takes a text that was split at each LF.
@@ -57,12 +57,12 @@ fn classify_line(line: Str) -> Line {
 
   if content.strip_prefix("## ") is some(title) { return :section(read_heading(title)) }
   if content.strip_prefix("### ") is some(name) { return :group(kind_of_group(name.lower_ascii())) }
-  if is_divider(content) { return :text }
+  if is_divider(content) { return :text(content) }
   for bullet in ["- ", "* ", "+ "] {
     if content.strip_prefix(bullet) is some(summary) { return :entry(summary.trim()) }
   }
 
-  if content.is_empty() { :blank } else { :text }
+  if content.is_empty() { :blank } else { :text(content) }
 }
 
 fn read_fence(content: Str) -> Block? {
@@ -131,6 +131,15 @@ table kind_of_group(lowercase_name: Str) -> Kind? {
 // Without the stars it takes capitals, since "Breaking out of a loop" is an ordinary summary.
 pub fn is_marked_breaking(summary: Str) -> Bool {
   summary.starts_with("BREAKING") or summary.starts_with_no_case_ascii("**Breaking")
+}
+
+// Whether the line speaks of a breaking change, though it may not be an entry or marked as one.
+pub fn Line.warns(self) -> Bool {
+  :entry(text) | :text(text) = self else return false
+  lowercase = text.lower_ascii()
+  lowercase.contains("breaking")
+    and (["BREAKING", "Breaking change", "Breaking Change"].any(words => text.contains(words))
+      or ["breaking:", "breaking]", "breaking*"].any(words => lowercase.contains(words)))
 }
 
 // The rest is how the claims read a changelog, which is kept apart from the code on purpose.
@@ -232,7 +241,8 @@ spec fn is_warning_at(text: [u8], at: Int) -> Bool {
 pub spec fn describes(found: Line, line: [u8], is_live: Bool) -> Bool {
   (found is :section(_)) == (is_live and is_section(line))
     and (found is :entry(_)) == (is_live and is_entry(line))
-    and (if found is :text { is_live })
+    and (if found is :text(_) { is_live })
+    and (if is_live and is_warning(line) { found.warns() })
     and every version: Version {
       (found == :section(:release(version))) == (is_live and is_heading_of(line, version))
     }

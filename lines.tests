@@ -50,7 +50,7 @@ test "an entry's summary is the rest of its line, trimmed" {
 
 test "an empty bullet or heading, an indented line or any other line is only text" {
   line = each("- ", "* \t", "## ", "### ", "  - A", "\t- A", " ## [1.4.2]", " ```", "-A", "#### A")
-  expect classify_line(line) == :text
+  expect classify_line(line) == :text(line.trim_end())
 }
 
 test "trailing whitespace and a byte order mark are ignored" {
@@ -73,7 +73,7 @@ test "nothing in a code block is a heading or an entry" {
 }
 
 test "a divider has three or more of one mark, and only spaces between them" {
-  expect classify_line(each("- - -", "* * *", "-   --", "* ** *", "---")) == :text
+  expect classify_line(each("- - -", "* * *", "-   --", "* ** *", "---")) is :text(_)
   expect classify_line(each("- -", "* *", "+ + +", "- * *", "- - - A", "- -\t-")) is :entry(_)
 }
 
@@ -86,4 +86,25 @@ test is_marked_breaking {
   "breaking: exit with 2"          => false
   "*Breaking* exit with 2"         => false
   "Not BREAKING"                   => false
+}
+
+fn warns(line: Str) -> Bool { classify_line(line).warns() }
+
+test warns {
+  "UNBREAKING"               => true
+  "\tA Breaking change"      => true
+  "- Breaking Changes"       => true
+  "- non-breaking: A"        => true
+  "[bREAKING]"               => true
+  "* *breaking*"             => true
+  "- A <!-- BREAKING -->"    => true
+  "```BREAKING``` is a mark" => true
+  "- A breaking change"      => false
+  "- Breaking CHANGE"        => false
+  "- Breaking : A"           => false
+  "- Breaking"               => false
+  "### Breaking changes"     => false
+  "## [1.4.2] BREAKING"      => false
+  "<!-- --> BREAKING"        => false
+  "~~~ BREAKING"             => false
 }

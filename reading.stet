@@ -151,7 +151,7 @@ fn read_changes(lines: [Line], last_stable: Version?) -> Changes fails InvalidCh
   }
 
   var entries = List<Entry>(), line_numbers = List<Int>()
-  var is_counted = false, group_kind: Kind? = none
+  var is_counted = false, group_kind: Kind? = none, first_warning: Int? = none
   for index, line in lines {
     invariant if is_counted {
       any above in 0..index {
@@ -161,6 +161,7 @@ fn read_changes(lines: [Line], last_stable: Version?) -> Changes fails InvalidCh
     }
 
     line_number = index + 1
+    if is_counted and first_warning is none and line.warns() { first_warning = line_number }
     match line {
       :section(heading) => {
         is_released = heading is :release(version)
@@ -189,6 +190,10 @@ fn read_changes(lines: [Line], last_stable: Version?) -> Changes fails InvalidCh
     }
   }
 
+  if first_warning is some(line_number) and not entries.any(entry => entry.kind == :breaking) {
+    fail :unmarked_breaking(line_number)
+  }
+
   Changes { entries, line_numbers }
 }
 
@@ -205,7 +210,7 @@ fn group_has_only_text(below_heading: [Line]) -> Bool {
     match line {
       :section(_) | :group(_) => break
       :entry(_) => return false
-      :opening(_) | :enclosed | :closing | :text => has_text = true
+      :opening(_) | :enclosed | :closing | :text(_) => has_text = true
       :blank => {}
     }
   }

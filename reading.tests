@@ -67,6 +67,14 @@ test "the earliest fault in a section that counts is reported" {
   expect outline_of("## [Unreleased] / ### Added / Text / ### Misc") fails :group_without_entry(2)
 }
 
+test "the first warning is reported, unless any section that counts has a breaking entry" {
+  top = "## [Unreleased] / BREAKING / ### Fixed / - Breaking: A"
+  expect outline_of(top) fails :unmarked_breaking(2)
+  expect outline_of("{top} / ## [1.4.2] / ### Removed / - B") fails :unmarked_breaking(2)
+  expect outline_of("{top} / ## [2.0.0-rc.1] / ### Removed / - B").changes.entries.size == 2
+  expect outline_of("BREAKING / ## [Unreleased]").changes.entries.is_empty()
+}
+
 test "a group doesn't carry on into the next section" {
   expect outline_of(
     "## [Unreleased] / ### Fixed / - A / ## [1.5.0-rc.1] / - B"

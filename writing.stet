@@ -28,7 +28,7 @@ pub fn add_release(
     and is_first_section(text_lines, unreleased_index)
     and (every line in text_lines { not line.has('\n') })
     and every index, line in lines {
-      if line is :text { is_outside_blocks(text_lines, index) }
+      if line is :text(_) { is_outside_blocks(text_lines, index) }
     }
 
   claim if is_well_read and not date.has('\n') {
@@ -89,11 +89,11 @@ fn insert_after(edit lines: List<Text>, index: Size, line: Str, carriage_return:
 fn find_link(text_lines: [Str], lines: [Line]) -> (Size, Link)? {
   require lines.size == text_lines.size
   claim if result is some((index, link)) {
-    index < lines.size and lines[index] is :text and is_spelled(text_lines[index], link)
+    index < lines.size and lines[index] is :text(_) and is_spelled(text_lines[index], link)
   }
 
   for index, line in lines {
-    if line is :text and read_link(text_lines[index]) is some(link) { return (index, link) }
+    if line is :text(_) and read_link(text_lines[index]) is some(link) { return (index, link) }
   }
 
   none
