@@ -250,6 +250,35 @@ test "a warning is no fault if an entry is breaking" {
     == "2.0.0 by line 6, breaking: C"
 }
 
+test "a misspelled heading of a version above the last is refused" {
+  heading = each(
+    "##[1.4.3]",
+    " ## [1.4.3]",
+    "# [2.0.0] - 2026-12-01",
+    "# [2.0.0](https://example.org)",
+    "# v2.0.0",
+  )
+
+  expect cut(below_a_fix(heading)) fails InvalidChangelog.bad_heading(4)
+}
+
+test "a misspelled group is refused" {
+  heading = each("###Removed", "#### Breaking", "#### added", " ### Removed", "###\tRemoved")
+  expect cut(below_a_fix("{heading} / - B")) fails InvalidChangelog.unknown_group(4)
+}
+
+test "any other line that begins with a hash is only text" {
+  text = each(
+    "#### 1.4.2 follow-ups",
+    "#123 is fixed too",
+    "#### Upgrading to 2.0.0",
+    "#### Security notes / - B",
+    "## [1.4.1] / #### Removed / - B",
+  )
+
+  expect decision(below_a_fix(text)) == just_the_fix
+}
+
 test "a target goes into the heading and the links, and can't be cut twice" {
   before = """
     ## [Unreleased]
