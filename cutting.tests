@@ -377,6 +377,8 @@ type Row =
   | release(Digit, Digit, Digit, Channel?)
   | group(Kind)
   | unknown_group
+  | misspelled_release(Misspelling, Label, Digit, Digit, Digit, Channel?)
+  | misspelled_group(Misspelling, Kind)
   | entry(Bool)  // Whether it's marked as breaking.
   | warning_entry
   | prose
@@ -385,6 +387,25 @@ type Row =
   | link
   | example(Quoting, Decoy)  // A block that holds a decoy, headings, an entry and a link.
   | lookalike(Lookalike)
+
+// What comes before the title of a heading that starts no section or group.
+table Misspelling | start: Str {
+  one_hash        | "# "
+  four_hashes     | "####  "
+  no_space        | "##"
+  no_group_space  | "###"
+  tab             | "##\t"
+  group_tab       | "###\t "
+  indented        | " ## "
+  indented_by_tab | "\t### "
+}
+
+table Label  | before: Str | after: Str {
+  bare       | ""          | ""
+  tag        | "v"         | " - 2026-11-30"
+  bracketed  | "["         | "]"
+  linked_tag | "[v"        | "](u)"
+}
 
 table Warning | spelled: Str {
   nested      | "  - BREAKING"
@@ -427,6 +448,11 @@ fn version_of(row: Row) -> Version? {
   }
 }
 
+fn misspelled_version_of(row: Row) -> Version? {
+  :misspelled_release(_, _, major, minor, patch, channel) = row else return none
+  version_of(:release(major, minor, patch, channel))
+}
+
 table group_name(kind: Kind) -> Str {
   :breaking => "Removed"
   :feature  => "changed"
@@ -440,6 +466,11 @@ fn spell(row: Row, end: Str) -> Text {
     :release(_, _, _, _) => "## [{version_of(row) else panic("it's a release")}] - 2026-11-30"
     :group(kind) => "### {group_name(kind)}"
     :unknown_group => "### Misc"
+    :misspelled_release(misspelling, label, _, _, _, _) => {
+      version = misspelled_version_of(row) else panic("it's a misspelled release")
+      "{misspelling.start}{label.before}{version}{label.after}"
+    }
+    :misspelled_group(misspelling, kind) => "{misspelling.start}{group_name(kind)}"
     :entry(is_marked) => if is_marked { "* BREAKING" } else { "- Breaking" }
     :warning_entry => "- Breaking: A"
     :prose => "  - Breaking out, and no breaking changes"
@@ -489,13 +520,16 @@ fn is_heading(row: Row) -> Bool { is_section(row) or row is :group(_) | :unknown
 // Returns the release, and the line of the entry that decided it.
 fn model(rows: [Row], channel: Str?, target: Version?) -> (Release, Int) {
   first = rows.find_where(is_section) else fail InvalidChangelog.no_section
+  versions = rows.filter_map(version_of)
+  last = versions.first_where(version => not versions.any(other => version.precedes(other)))
+    else Version.parse("0.0.0")
   for index, row in rows {
-    if is_section(row) and (row is :unreleased) != (index == first) {
+    if is_section(row) and (row is :unreleased) != (index == first)
+        or misspelled_version_of(row) is some(version) and last.precedes(version) {
       fail InvalidChangelog.bad_heading(line_of(rows, index))
     }
   }
 
-  versions = rows.filter_map(version_of)
   var entries = List<Entry>(), entry_lines = List<Int>(), has_unreleased = false
   var warning_lines = List<Int>()
   for index, row in rows {
@@ -509,7 +543,7 @@ fn model(rows: [Row], channel: Str?, target: Version?) -> (Release, Int) {
     line = line_of(rows, index)
     below = rows[index + 1..]
     body = below[..below.find_where(is_heading) else below.size]
-    if row is :unknown_group { fail InvalidChangelog.unknown_group(line) }
+    if row is :unknown_group | :misspelled_group(_, _) { fail InvalidChangelog.unknown_group(line) }
     if row is :group(_) and body.any(it => it != :blank) and not body.any(is_entry) {
       fail InvalidChangelog.group_without_entry(line)
     }
@@ -531,8 +565,6 @@ fn model(rows: [Row], channel: Str?, target: Version?) -> (Release, Int) {
     fail InvalidChangelog.unmarked_breaking(line)
   }
 
-  last = versions.first_where(version => not versions.any(other => version.precedes(other)))
-    else Version.parse("0.0.0")
   if not has_unreleased and channel is some(name) and last.text().contains("-{name}.") {
     fail Refusal.no_entries
   }
@@ -621,7 +653,8 @@ fn check_against_model(rows: [Row], channel: Str?, target: Str?, end: Str, final
     text: model_text(rows, expected.version, end) + final_end,
   }
 
-  expect rows.filter_map(version_of).all(version => version.precedes(release.version))
+  headed = rows.filter_map(version_of) + rows.filter_map(misspelled_version_of)
+  expect headed.all(version => version.precedes(release.version))
   reread = read_outline(classify(release.text.split('\n').list()))
   expect reread.last == release.version and not reread.has_unreleased_entries
   expect cut_release(release.text, today, channel, target: target) fails Refusal.no_entries
@@ -677,6 +710,27 @@ test "what's quoted in a block, or only looks like markup, changes nothing where
     for at in 0..=rows.size {
       var longer = copy rows
       longer.insert(at, extra)
+      check_against_model(longer, none, none, "\n", "")
+    }
+  }
+}
+
+test "each misspelled heading is refused or passed over as the model says, wherever it stands" {
+  misspelling = each(Misspelling.all)
+  var headings: List<Row> = Kind.all.map(kind => Row.misspelled_group(misspelling, kind))
+  for label in Label.all {
+    for channel in [none, some(Channel.beta), some(Channel.rc)] {
+      headings.push(:misspelled_release(misspelling, label, 1, 1, 0, channel))
+    }
+  }
+
+  rows = [Row.unreleased]
+    + rows_of(:change(:fix))
+    + [Row.release(1, 1, 0, :beta), :release(1, 0, 0, none), :link]
+  for heading in headings {
+    for at in 0..=rows.size {
+      var longer = copy rows
+      longer.insert(at, heading)
       check_against_model(longer, none, none, "\n", "")
     }
   }
