@@ -132,6 +132,11 @@ The last version is the greatest in any heading, wherever it stands, or 0.0.0 if
 
 So a pre-release can become final, or change its channel, with nothing new. But while Unreleased has no entries, the last version's own channel is refused with `no_entries`, even with a target.
 
+### Misspelled headings
+A line that begins with `#`, perhaps indented, may start no section or group. Its title is what follows the hashes and any spaces or tabs.
+- Drop a leading `[` and then a `v` from the title, and read up to the first `]` or space. If that's a version above the last one, the line is refused wherever it stands, as `##[1.4.3]` or `# v2.0.0` is after 1.4.2.
+- If the title is a group's name, as in `###Removed` or `#### Added`, the line is refused in a section that counts.
+
 ### Warnings
 A line *warns* if it holds `BREAKING`, `Breaking change` or `Breaking Change`, or holds `breaking` in any letter case directly before `:`, `]` or `*`. Indented lines can warn, and sections' and groups' headings don't. If a section that counts has such a line, and no entry that counts is breaking, the changelog is refused. Mark an entry as breaking, or reword the line.
 
@@ -149,8 +154,8 @@ These come before any `Refusal`, and in this order, except that of the three abo
 | `no_section` | There's no section. |
 | `unclosed_code_block(line)` | The code block that opens on that line is never closed. |
 | `unclosed_comment(line)` | The comment that opens on that line is never closed. |
-| `bad_heading(line)` | A section's heading doesn't fit. |
-| `unknown_group(line)` | A group isn't in the table above. |
+| `bad_heading(line)` | A section's heading doesn't fit, or a [misspelled heading](#misspelled-headings) has a version above the last one. |
+| `unknown_group(line)` | A group isn't in the table above, or its heading is misspelled. |
 | `entry_outside_group(line)` | An entry isn't in any group. |
 | `group_without_entry(line)` | The group whose heading is on that line has text but no entry. Any line that isn't blank is text. |
 | `unmarked_breaking(line)` | That line [warns](#warnings), and no entry that counts is breaking. |

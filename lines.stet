@@ -128,6 +128,26 @@ table kind_of_group(lowercase_name: Str) -> Kind? {
   else                                 => none
 }
 
+const spacing = ascii_set(" \t")
+const label_ends = ascii_set("] ")
+
+// Returns the title of a line that looks like a heading, but starts no section or group.
+fn Line.misspelled_title(self) -> Str? {
+  :text(text) = self else return none
+  after_hash = try text.trim_start_chars(spacing).strip_prefix("#")
+  after_hash.trim_start_chars("#").trim_start_chars(spacing)
+}
+
+pub fn Line.misspelled_version(self) -> Version? {
+  title = try @misspelled_title()
+  (name, _) = title.trim_prefix("[").trim_prefix("v").cut_in(label_ends)
+  Version.parse(name) catch _ { return none }
+}
+
+pub fn Line.is_misspelled_group(self) -> Bool {
+  @misspelled_title() is some(title) and kind_of_group(title.lower_ascii()) is not none
+}
+
 // Without the stars it takes capitals, since "Breaking out of a loop" is an ordinary summary.
 pub fn is_marked_breaking(summary: Str) -> Bool {
   summary.starts_with("BREAKING") or summary.starts_with_no_case_ascii("**Breaking")

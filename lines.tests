@@ -108,3 +108,18 @@ test warns {
   "<!-- --> BREAKING"        => false
   "~~~ BREAKING"             => false
 }
+
+fn misspelled_version(line: Str) -> Text? {
+  classify_line(line).misspelled_version().map(version => version.text())
+}
+
+test misspelled_version {
+  "#[v2.0.0-rc.1+ci.7]: A" => "2.0.0-rc.1+ci.7"
+  "\u{feff} #\t2.0.0\r"    => "2.0.0"
+  "# v[2.0.0]"             => none
+  "# V2.0.0"               => none
+  "# 2.0.0: A"             => none
+  "# # 2.0.0"              => none
+  "2.0.0"                  => none
+  "### 2.0.0"              => none
+}

@@ -27,10 +27,11 @@ InvalidChangelog is Shown {
       :unclosed_comment(line) => "line {line}: a comment must be closed by -->"
       :bad_heading(line) =>
         "line {line}: the first section's heading must be ## [Unreleased], and each other must be "
-          + "a version, as in ## [1.4.2], alone or followed by a space"
+          + "a version, as in ## [1.4.2], alone or followed by a space, with no indent and one space "
+          + "after its two hashes"
       :unknown_group(line) =>
         "line {line}: a group must be Breaking, Removed, Added, Changed, Deprecated, Fixed, "
-          + "Security or Internal"
+          + "Security or Internal, as in ### Fixed, with no indent and one space after its three hashes"
       :entry_outside_group(line) => "line {line}: an entry must be in a group, such as ### Fixed"
       :group_without_entry(line) =>
         "line {line}: a group with text needs an entry, which is an unindented line that begins "
@@ -81,9 +82,9 @@ pub fn read_outline(lines: [Line]) -> Outline fails InvalidChangelog {
 
   unreleased_index = lines.find_where(line => line is :section(_)) else fail :no_section
   check_blocks(lines)
-  check_headings(lines, unreleased_index)
 
   last = greatest_version(lines) else Version { major: 0, minor: 0, patch: 0 }
+  check_headings(lines, unreleased_index, last)
   last_stable = greatest_version(lines, is_stable_only: true)
 
   Outline {
@@ -105,7 +106,7 @@ fn check_blocks(lines: [Line]) fails InvalidChangelog {
   }
 }
 
-fn check_headings(lines: [Line], first_index: Size) fails InvalidChangelog {
+fn check_headings(lines: [Line], first_index: Size, last: Version) fails InvalidChangelog {
   claim if succeeds {
     every index, line in lines {
       if index != first_index and line is :section(heading) { heading is :release(_) }
@@ -113,8 +114,13 @@ fn check_headings(lines: [Line], first_index: Size) fails InvalidChangelog {
   }
 
   for index, line in lines {
-    :section(heading) = line else continue
-    fits = if index == first_index { heading is :unreleased } else { heading is :release(_) }
+    fits = if line is :section(heading) {
+      if index == first_index { heading is :unreleased } else { heading is :release(_) }
+    } else {
+      // If such a version were passed over, it could be released again.
+      not (line.misspelled_version() is some(version) and last.precedes(version))
+    }
+
     if not fits { fail :bad_heading(index + 1) }
   }
 }
@@ -186,6 +192,7 @@ fn read_changes(lines: [Line], last_stable: Version?) -> Changes fails InvalidCh
 
         line_numbers.push(line_number)
       }
+      :text(_) if is_counted and line.is_misspelled_group() => fail :unknown_group(line_number)
       else => {}
     }
   }

@@ -61,6 +61,11 @@ test "only the first section is Unreleased" {
   expect outline_of("## [Unreleased] / ## [unreleased]") fails :bad_heading(2)
 }
 
+test "the earliest heading that doesn't fit is reported, whether or not it starts a section" {
+  expect outline_of("## [Unreleased] / - A / # 0.0.1 / ## Oops") fails :bad_heading(3)
+  expect outline_of("## [Unreleased] / - A / ## Oops / # 0.0.1") fails :bad_heading(3)
+}
+
 test "the earliest fault in a section that counts is reported" {
   expect outline_of("## [Unreleased] / - BREAKING / ### Misc") fails :entry_outside_group(2)
   expect outline_of("## [Unreleased] / ### Misc / Text / ### Added / Text") fails :unknown_group(2)
@@ -108,12 +113,13 @@ test "each fault has a message that says what's expected" {
     (
       InvalidChangelog.bad_heading(5),
       "line 5: the first section's heading must be ## [Unreleased], and each other must be "
-        + "a version, as in ## [1.4.2], alone or followed by a space",
+        + "a version, as in ## [1.4.2], alone or followed by a space, with no indent and one space "
+        + "after its two hashes",
     ),
     (
       InvalidChangelog.unknown_group(6),
       "line 6: a group must be Breaking, Removed, Added, Changed, Deprecated, Fixed, Security or "
-        + "Internal",
+        + "Internal, as in ### Fixed, with no indent and one space after its three hashes",
     ),
     (
       InvalidChangelog.entry_outside_group(7),
