@@ -356,8 +356,22 @@ test "such a candidate's target isn't remembered" {
 
 test "such a candidate's target is refused if someone could be on a compatible stable version" {
   top = "## [Unreleased] / ## [3.2.0-rc.1] / ### Removed / - A"
-  below = each(" / ## [3.1.0]", " / ## [1.4.2] / ## [3.0.0]", "")
+  below = each(" / ## [3.1.0]", " / ## [1.4.2] / ## [3.0.0]")
   expect cut(top + below, target: "3.2.0") fails Refusal.target_hides_change
+}
+
+test "a first candidate is made final with its target" {
+  candidate = cut("## [Unreleased] / ### Removed / - First", "rc", target: "3.2.0")
+  expect candidate.version.text() == "3.2.0-rc.1"
+  expect decision(candidate.text, target: "3.2.0") == "3.2.0 by line 5, breaking: First"
+  expect decision(candidate.text) == "4.0.0 by line 5, breaking: First"
+  expect cut(candidate.text, target: "3.1.0") fails Refusal.target_not_above_last
+}
+
+test "a target only hides a change if there's a stable heading" {
+  text = "## [Unreleased] / ### Added / - First"
+  expect decision(text, target: "0.0.1") == "0.0.1 by line 3, feature: First"
+  expect cut("{text} / ## [0.0.1]", target: "0.0.2") fails Refusal.target_hides_change
 }
 
 // The rest of this file generates changelogs from rows. The model goes by what each row is meant to
