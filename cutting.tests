@@ -607,9 +607,7 @@ fn model_target(
   if kind == :internal and channel is none { fail Refusal.only_internal }
   if not last.precedes(target) { fail Refusal.target_not_above_last }
 
-  var in_use = versions.filter(version => not version.is_pre_release())
-  if in_use.is_empty() { in_use = stable_versions_up_to(last) }
-  for installed in in_use {
+  for installed in versions.filter(version => not version.is_pre_release()) {
     is_patch = installed.major == target.major and installed.minor == target.minor
     is_compatible = is_patch or installed.major == target.major and target.major > 0
     if kind == :breaking and is_compatible or kind == :feature and is_patch {
@@ -626,12 +624,6 @@ fn model_target(
 
   entry_index = entries.find_where(entry => entry.kind == kind) else panic("an entry has that kind")
   Release { version, decided_by: entries[entry_index], entry_index }
-}
-
-fn stable_versions_up_to(last: Version) -> List<Version> {
-  ["0.0.0", "0.0.1", "0.1.0", "0.1.1", "1.0.0", "1.0.1", "1.1.0", "1.1.1"]
-    .map(text => Version.parse(text))
-    .filter(version => not last.precedes(version))
 }
 
 fn model_text(rows: [Row], version: Version, end: Str) -> Text {
@@ -672,6 +664,9 @@ fn check_against_model(rows: [Row], channel: Str?, target: Str?, end: Str, final
   reread = read_outline(classify(release.text.split('\n').list()))
   expect reread.last == release.version and not reread.has_unreleased_entries
   expect cut_release(release.text, today, channel, target: target) fails Refusal.no_entries
+  if channel is not none and numbers is some(final) and release.decided_by.kind != :internal {
+    expect cut_release(release.text, today, target: target).version == final
+  }
 }
 
 test "a generated changelog is cut or refused as a simple model says" (
