@@ -1,8 +1,7 @@
 # Notes
 
 ## Open questions about the spec
-1. **Which targets "can't be used"?** It's taken to be just those that would break rule 1 or 2 below. So after 1.4.2, the target 1.4.2 is refused, and so is 1.5.0 with a breaking entry, or 1.4.4 with a feature. A target doesn't lift rule 5 either: internal entries alone can't make 1.0.0.
-2. **Should `next` be told the last stable version too?** After 3.2.0-rc.1 it can't tell whether anyone is on 3.1.0, so with a breaking entry it refuses the target 3.2.0, even if the last stable version was 1.4.2. `cut_release` finds 1.4.2 in the headings, and allows it. If no heading is stable, the changelog may have been begun late, so it refuses as `next` does.
+There are none.
 
 ## Rules that must always hold
 1. The next version is always greater than the last one, whatever build metadata either has.
@@ -19,6 +18,7 @@
 12. A target applies to that one call, and without one the entries alone choose the numbers.
 13. A script that uses the package as README.md shows can be released.
 14. A changelog that warns, in a section that counts, gives a release decided by a breaking entry, or a refusal.
+15. A candidate that I cut with a target can then be made final with that target, unless its entries are all internal.
 
 ## Other rules
 - A pre-release of 0.0.0, such as the placeholder 0.0.0-development, is followed by 0.0.0 even after a breaking change.

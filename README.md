@@ -86,7 +86,7 @@ The release has exactly the target's numbers, or is refused. The channel, the bu
 
 A target applies to one call, so **give it again for each candidate and for the final release.** Without it, the breaking entry that went into 3.2.0-rc.1 leads to 4.0.0.
 
-`cut_release` measures the step from the greatest stable version in the headings. `next` only knows the last version, so after 3.2.0-rc.1 it allows for someone on 3.1.0, and refuses the target 3.2.0 if any entry is breaking. Pass it just the entries that are new since the candidate, or use `cut_release`. In a changelog with no stable heading, `cut_release` does as `next` does.
+`cut_release` measures the step from the greatest stable version in the headings. `next` only knows the last version, so after 3.2.0-rc.1 it allows for someone on 3.1.0, and refuses the target 3.2.0 if any entry is breaking. Pass it just the entries that are new since the candidate, or use `cut_release`. In a changelog with no stable heading, no target hides a change. So **a changelog that was begun late needs its last stable version's heading,** such as `## [1.4.2]`, even with nothing under it.
 
 ## Cutting a release from a changelog
 `cut_release` touches no files, so your script reads the changelog and saves the new text.
@@ -128,7 +128,7 @@ Lines end in LF or CRLF. Trailing spaces are ignored, so an empty bullet is only
 | Internal | internal |
 
 ### What counts
-The last version is the greatest in any heading, wherever it stands, or 0.0.0 if there's none. The sections that count are Unreleased and each pre-release that's greater than every stable version in the headings. Their entries, in the text's order, give the version or the `Refusal` just as they would in `next`, except that a target's step is measured from the greatest stable version.
+The last version is the greatest in any heading, wherever it stands, or 0.0.0 if there's none. The sections that count are Unreleased and each pre-release that's greater than every stable version in the headings. Their entries, in the text's order, give the version or the `Refusal` just as they would in `next`, except that a target's step is measured from the greatest stable version, and isn't measured if there's none.
 
 So a pre-release can become final, or change its channel, with nothing new. But while Unreleased has no entries, the last version's own channel is refused with `no_entries`, even with a target.
 

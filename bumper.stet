@@ -132,11 +132,11 @@ pub fn next(
   release_after(last, last, entries, channel, build, target)
 }
 
-// A target must be a large enough step from `baseline` for the entries. That's the last stable
-// version where it's known. Otherwise it's `last`, which allows for any stable version below that.
+// A target must be a large enough step from `baseline` for the entries. That's a changelog's last
+// stable version, if it has one. For `next` it's `last`, which allows for any stable version below.
 fn release_after(
   last: Version,
-  baseline: Version,
+  baseline: Version?,
   entries: [Entry],
   channel: Str?,
   build: Str?,
@@ -159,7 +159,10 @@ fn release_after(
 
   var version = if chosen is some(numbers) {
     if not last.precedes(numbers) { fail :target_not_above_last }
-    if hides_change(baseline, numbers, decided_by.kind) { fail :target_hides_change }
+    if baseline is some(earlier) and hides_change(earlier, numbers, decided_by.kind) {
+      fail :target_hides_change
+    }
+
     numbers
   } else {
     raise(last, place_to_raise(decided_by.kind, last.major))

@@ -42,8 +42,7 @@ pub fn cut_release(
   // left out, and not refused here, so that a misspelled argument is still reported first.
   is_repeat = not outline.has_unreleased_entries and is_on_channel(outline.last, channel)
   entries: [Entry] = if is_repeat { [] } else { outline.changes.entries }
-  baseline = outline.last_stable else outline.last
-  release = release_after(outline.last, baseline, entries, channel, build, target)
+  release = release_after(outline.last, outline.last_stable, entries, channel, build, target)
   prove every other: Version {
     if not is_lower(outline.last, other) { is_lower(other, release.version) }
   } by {
