@@ -26,6 +26,7 @@ pub fn classify(lines: [Str]) -> List<Line> {
   }
 
   var classified = List<Line>(), open: Block? = none
+  classified.reserve(lines.size)
   for index, line in lines {
     invariant classified.size == index
     invariant nesting_of(open) == nesting_at(lines, index)
@@ -156,10 +157,17 @@ pub fn is_marked_breaking(summary: Str) -> Bool {
 // Whether the line speaks of a breaking change, though it may not be an entry or marked as one.
 pub fn Line.warns(self) -> Bool {
   :entry(text) | :text(text) = self else return false
-  lowercase = text.lower_ascii()
-  lowercase.contains("breaking")
-    and (["BREAKING", "Breaking change", "Breaking Change"].any(words => text.contains(words))
-      or ["breaking:", "breaking]", "breaking*"].any(words => lowercase.contains(words)))
+  for at, byte in text.bytes {
+    if byte is 'b' | 'B' and starts_with_warning(text.bytes[at..]) { return true }
+  }
+
+  false
+}
+
+fn starts_with_warning(text: [u8]) -> Bool {
+  text.starts_with_no_case_ascii("breaking")
+    and (text.get("breaking".size) is some(':' | ']' | '*')
+      or ["BREAKING", "Breaking change", "Breaking Change"].any(words => text.starts_with(words)))
 }
 
 // The rest is how the claims read a changelog, which is kept apart from the code on purpose.
