@@ -12,9 +12,9 @@ import time
 import ./changelog { decides, most_serious_kind }
 import ./lines {
   classify, has_unreleased_entry, is_above_headings, is_first_section, is_heading_of,
-  is_last_version, is_last_version_at, is_outside_blocks,
+  is_last_version, is_last_version_at, is_outside_blocks, warns_in_section_that_counts,
 }
-import ./reading { read_outline }
+import ./reading { read_outline, warning_is_read }
 import ./version {
   first_fault, fits_identifier_grammar, identifiers_are_lower, is_digits, is_identifier, is_lower,
   is_numeric, not_above_is_below, numbers_spelling, parse_build,

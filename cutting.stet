@@ -23,6 +23,9 @@ pub fn cut_release(
     is_only_release_added(before, result.text.bytes.parts('\n'), result.version, date)
   }
 
+  // A breaking change that the changelog warns of never goes out as anything less.
+  claim if succeeds and warns_in_section_that_counts(before) { result.decided_by.kind == :breaking }
+
   // With nothing unreleased, all that can be done is to take a pre-release off its channel.
   claim if succeeds and not has_unreleased_entry(before) {
     every last: Version {
@@ -52,6 +55,8 @@ pub fn cut_release(
   // The outline agrees with how the claims read the text.
   prove is_first_section(before, outline.unreleased_index)
   prove if outline.has_unreleased_entries { has_unreleased_entry(before) }
+  proof warning_is_read(before, lines, outline.last_stable)
+  prove if warns_in_section_that_counts(before) { release.decided_by.kind == :breaking }
   prove if not outline.has_unreleased_entries {
     any index in 0..before.size {
       is_outside_blocks(before, index)

@@ -1,5 +1,7 @@
 // What each line of a changelog's text is. Whether it belongs there is up to reading.stet.
 
+part proofs/lines
+
 import ./changelog { Kind }
 import ./version { Version, is_lower, spelling, spelling_has_no_fault, spelling_is_unique }
 
@@ -60,7 +62,10 @@ fn classify_line(line: Str) -> Line {
   if content.strip_prefix("### ") is some(name) { return :group(kind_of_group(name.lower_ascii())) }
   if is_divider(content) { return :text(content) }
   for bullet in ["- ", "* ", "+ "] {
-    if content.strip_prefix(bullet) is some(summary) { return :entry(summary.trim()) }
+    if content.strip_prefix(bullet) is some(summary) {
+      proof summary_keeps_warning(content)
+      return :entry(summary.trim())
+    }
   }
 
   if content.is_empty() { :blank } else { :text(content) }
@@ -156,8 +161,13 @@ pub fn is_marked_breaking(summary: Str) -> Bool {
 
 // Whether the line speaks of a breaking change, though it may not be an entry or marked as one.
 pub fn Line.warns(self) -> Bool {
+  claim result == (self is :entry(words) | :text(words) and holds_warning(words))
+
   :entry(text) | :text(text) = self else return false
   for at, byte in text.bytes {
+    invariant every earlier in 0..at { not is_warning_at(text, earlier) }
+
+    proof warning_is_at_start(text, at)
     if byte is 'b' | 'B' and starts_with_warning(text.bytes[at..]) { return true }
   }
 
@@ -165,6 +175,8 @@ pub fn Line.warns(self) -> Bool {
 }
 
 fn starts_with_warning(text: [u8]) -> Bool {
+  claim result == is_warning_at(text, 0)
+
   text.starts_with_no_case_ascii("breaking")
     and (text.get("breaking".size) is some(':' | ']' | '*')
       or ["BREAKING", "Breaking change", "Breaking Change"].any(words => text.starts_with(words)))
@@ -253,7 +265,11 @@ pub spec fn is_warning(line: [u8]) -> Bool {
     and not content.starts_with("<!--")
     and not content.starts_with("## ")
     and not content.starts_with("### ")
-    and any at in 0..content.size { is_warning_at(content, at) }
+    and holds_warning(content)
+}
+
+spec fn holds_warning(text: [u8]) -> Bool {
+  any at in 0..text.size { is_warning_at(text, at) }
 }
 
 spec fn is_warning_at(text: [u8], at: Int) -> Bool {
@@ -301,6 +317,16 @@ pub spec fn is_last_version_at(lines: [[u8]], index: Int, version: Version) -> B
         }
       }
     }
+}
+
+pub spec fn warns_in_section_that_counts(lines: [[u8]]) -> Bool {
+  any index in 0..lines.size {
+    any heading_index in 0..index {
+      is_in_section_that_counts(lines, index, heading_index)
+        and is_outside_blocks(lines, index)
+        and is_warning(lines[index])
+    }
+  }
 }
 
 // Whether this line is in a section that has no version, or one that's above every stable heading.

@@ -4,10 +4,7 @@
 must be proved
 
 import ./bumper { BuildIdentifier, Entry, Refusal, Release, Version, cut_release, next }
-import ./lines {
-  has_unreleased_entry, is_heading_of, is_in_section_that_counts, is_last_version,
-  is_outside_blocks, is_warning,
-}
+import ./lines { has_unreleased_entry, is_heading_of, is_last_version, is_outside_blocks }
 import ./writing { release_reads_back }
 
 // Whether a dependency on ^installed, such as ^1.4.2 or ^0.4.2, covers the other version's numbers.
@@ -163,26 +160,6 @@ pub proof fn cut_release_hides_no_change(
       :feature => later.major != installed.major or later.minor != installed.minor
       :fix | :internal => true
     }
-  }
-}
-
-// A breaking change that the changelog warns of never goes out as anything less.
-pub proof fn warning_is_never_passed_over(
-  text: Str,
-  date: Str,
-  channel: Str?,
-  build: Str?,
-  target: Str?,
-  index: Size,
-  heading_index: Size,
-) {
-  spec lines = text.bytes.parts('\n')
-
-  require is_in_section_that_counts(lines, index, heading_index)
-  require is_outside_blocks(lines, index), is_warning(lines[index])
-
-  claim if cut_release(text, date, channel, build, target) returns release {
-    release.decided_by.kind == :breaking
   }
 }
 

@@ -1,7 +1,10 @@
 // Finds the last version in a changelog, and the entries that count toward the next one.
 
 import ./changelog { Entry, Kind }
-import ./lines { Line, is_marked_breaking }
+import ./lines {
+  Line, describes, is_in_section_that_counts, is_marked_breaking, is_outside_blocks,
+  warns_in_section_that_counts,
+}
 import ./version { Version, is_lower, precedence_is_transitive }
 
 // The number in a case is that of the line at fault, counting from 1.
@@ -72,6 +75,10 @@ pub fn read_outline(lines: [Line]) -> Outline fails InvalidChangelog {
   claim if succeeds and result.last_stable is some(stable) { stable.pre_release.size == 0 }
   claim if succeeds {
     result.has_unreleased_entries == is_entry_in_section(lines, result.unreleased_index)
+  }
+
+  claim if succeeds and has_warning(lines, result.last_stable) {
+    any entry in result.changes.entries { entry.kind == :breaking }
   }
 
   // Without an unreleased entry, only a pre-release can have entries that count.
@@ -156,13 +163,17 @@ fn read_changes(lines: [Line], last_stable: Version?) -> Changes fails InvalidCh
     }
   }
 
+  claim if succeeds and has_warning(lines, last_stable) {
+    any entry in result.entries { entry.kind == :breaking }
+  }
+
   var entries = List<Entry>(), line_numbers = List<Int>()
   var is_counted = false, group_kind: Kind? = none, first_warning: Int? = none
   for index, line in lines {
-    invariant if is_counted {
-      any above in 0..index {
-        counts(lines[above], last_stable)
-          and every at in above + 1..index { lines[at] is not :section(_) }
+    invariant is_counted == is_under_heading_that_counts(lines, index, last_stable)
+    invariant if first_warning is none {
+      every at in 0..index {
+        not (is_under_heading_that_counts(lines, at, last_stable) and lines[at].warns())
       }
     }
 
@@ -237,6 +248,19 @@ spec fn is_greatest(greatest: Version?, lines: [Line], is_stable_only: Bool) -> 
     }
 }
 
+spec fn has_warning(lines: [Line], last_stable: Version?) -> Bool {
+  any index, line in lines {
+    is_under_heading_that_counts(lines, index, last_stable) and line.warns()
+  }
+}
+
+spec fn is_under_heading_that_counts(lines: [Line], index: Int, last_stable: Version?) -> Bool {
+  index <= lines.size and any above in 0..index {
+    counts(lines[above], last_stable)
+      and every at in above + 1..index { lines[at] is not :section(_) }
+  }
+}
+
 spec fn counts(line: Line, last_stable: Version?) -> Bool {
   line is :section(heading)
     and if heading is :release(version) and last_stable is some(stable) {
@@ -248,5 +272,25 @@ pub spec fn is_entry_in_section(lines: [Line], heading_index: Int) -> Bool {
   0 <= heading_index and any index in heading_index + 1..lines.size {
     lines[index] is :entry(_)
       and every at in heading_index + 1..index { lines[at] is not :section(_) }
+  }
+}
+
+// A warning that the claims find in the text is one that the code finds in its lines.
+pub proof fn warning_is_read(text_lines: [[u8]], lines: [Line], last_stable: Version?) {
+  require lines.size == text_lines.size, is_greatest(last_stable, lines, true)
+  require if last_stable is some(stable) { stable.pre_release.size == 0 }
+  require every index, line in lines {
+    describes(line, text_lines[index], is_outside_blocks(text_lines, index))
+  }
+
+  claim if warns_in_section_that_counts(text_lines) { has_warning(lines, last_stable) }
+
+  prove every index in 0..lines.size {
+    every above in 0..index {
+      if is_in_section_that_counts(text_lines, index, above) {
+        counts(lines[above], last_stable)
+          and is_under_heading_that_counts(lines, index, last_stable)
+      }
+    }
   }
 }
