@@ -165,9 +165,6 @@ pub fn Line.warns(self) -> Bool {
 
   :entry(text) | :text(text) = self else return false
   for at, byte in text.bytes {
-    invariant every earlier in 0..at { not is_warning_at(text, earlier) }
-
-    proof warning_is_at_start(text, at)
     if byte is 'b' | 'B' and starts_with_warning(text.bytes[at..]) { return true }
   }
 

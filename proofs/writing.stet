@@ -47,11 +47,10 @@ proof fn link_moves_no_section(before: [[u8]], after: [[u8]], index: Int, versio
 
   relinked_line_is_plain(before[index], after[index], version, index == before.size - 1)
   prove is_plain(after[index + 1])
+
+  // The lines above the link are the same, and so are those below it.
   same_lines_nest_alike(before, 0, after, 0, index)
   same_lines_nest_alike(before, index + 1, after, index + 2, before.size - index - 1)
-  prove every at in index + 2..after.size {
-    is_outside_blocks(after, at) == is_outside_blocks(before, at - 1)
-  }
 }
 
 pub proof fn release_reads_back(before: [[u8]], after: [[u8]], version: Version, date: [u8]) {
@@ -89,15 +88,9 @@ proof fn added_section_reads_back(
 
   added_heading_is_read(after[index + 2], version, date + after[index + 1])
   prove opens_no_block(after[index]) and opens_no_block(after[index + 1])
-  prove is_outside_blocks(after, index + 1)
   prove is_outside_blocks(after, index + 2)
-  prove is_outside_blocks(after, index + 3)
-  prove every at in 0..=index { after[at] == kept[at] }
   same_lines_nest_alike(kept, 0, after, 0, index + 1)
   same_lines_nest_alike(kept, index + 1, after, index + 3, kept.size - index - 1)
-  prove every at in index + 3..after.size {
-    after[at] == kept[at - 2] and is_outside_blocks(after, at) == is_outside_blocks(kept, at - 2)
-  }
 }
 
 proof fn added_heading_is_read(line: [u8], version: Version, rest: [u8]) {
