@@ -1,7 +1,7 @@
 # Notes
 
 ## Open questions about the spec
-There are none.
+1. **Should a link be able to warn?** Rules 14 and 15 clash on one input. A candidate with the build metadata `non-breaking`, or the channel `BREAKING`, gets a link that warns, such as `[1.0.0-rc.1+non-breaking]: URL`. If that's in a section that counts, rule 14 is kept, so the final release is refused until the link is reworded.
 
 ## Rules that must always hold
 1. The next version is always greater than the last one, whatever build metadata either has.
@@ -34,5 +34,7 @@ There are none.
 - A release's date is written as YYYY-MM-DD, and any other spelling is refused as an impossible date. It isn't compared with today or with the changelog's other dates.
 - In a changelog, any ASCII whitespace at the end of a line is ignored, as spaces are, and so is a byte order mark at its start. Both are kept in the new text.
 - A heading has just one space after its `##` or `###`. With more, it doesn't fit or is an unknown group.
+- An indent is spaces or tabs. A misspelled group's name matches in any letter case, but only a lowercase `v` is dropped before a version.
+- A misspelled heading is also text, so a group that has one and no entry is reported first, at its own heading.
 - A version's own channel is its pre-release's first identifier.
 - An unknown group that also has text but no entry is reported as unknown.

@@ -140,6 +140,14 @@ A line that begins with `#`, perhaps indented, may start no section or group. It
 ### Warnings
 A line *warns* if it holds `BREAKING`, `Breaking change` or `Breaking Change`, or holds `breaking` in any letter case directly before `:`, `]` or `*`. Indented lines can warn, and sections' and groups' headings don't. If a section that counts has such a line, and no entry that counts is breaking, the changelog is refused. Mark an entry as breaking, or reword the line.
 
+### The limits of these rules
+- Only those spellings warn. `- This is a breaking change` and `- feat!: B` don't, and go out as their group says. The rule doesn't know what a line means, so `- Non-breaking: B` does warn.
+- One breaking entry answers every warning, even one about another change.
+- A link can warn, including the one that's added for a candidate whose channel or build metadata holds `BREAKING`, or whose build metadata ends in `breaking`. If that link is in a section that counts, reword it before the next release.
+- A misspelled heading is only text if its version isn't above the last one, or isn't found as described, as in `# Version 2.0.0`, `# V2.0.0` or `# 2.0.0: Title`. `### [2.0.0]` starts a group, so it's passed over in a section that doesn't count. Such a version can be released again, and it isn't a stable heading.
+- A misspelled group with any other title, such as `#### Removed APIs`, is only text, so the entries below it stay in the group above.
+- A code block or a comment only opens at the very start of a line. If it opens after an indent or after other text, the lines inside it are read as usual.
+
 ### What's written
 - A blank line and `## [VERSION] - YYYY-MM-DD` go directly after the Unreleased heading.
 - The Unreleased link is the first line of the form `[Unreleased]: URL/compare/OLD...HEAD`, where OLD is a version, perhaps after `v`. If there is one, NEW replaces OLD there, and the line `[VERSION]: URL/compare/OLD...NEW` follows it. NEW is the new version, with `v` if OLD has it.
@@ -194,24 +202,27 @@ Versions:
 - Every line of your changelog is kept, in order and with its ending. A blank line and the release's heading are added under the first section's heading. Beyond that, it can only replace the version in one Unreleased link and add a line after it, which gives that link a line ending if it had none.
 - The new version is greater than every version in the headings. With a target, it has exactly the target's numbers.
 - Someone on a stable version in the headings never gets a breaking change as a compatible upgrade, or a feature as a patch, with any target. That's proved for the deciding entry. That no entry in your changelog is more serious than that one is only tested.
+- If a line warns in a section that counts, the deciding entry is breaking.
 - In the new text, the new version's heading is the greatest and Unreleased has no entries. Another call on that text with the same channel is refused, whatever its date, build metadata and target.
 
 No call panics or runs forever, short of running out of memory.
 
 The proofs stop at these points:
 - They only protect someone on a stable version. Someone on 2.0.0-rc.1 can get a breaking change in 2.0.0-rc.2 or 2.0.0.
-- They only know the headings and entries that are spelled as in [What's read](#whats-read). Other lines are passed over with no warning. So a version headed `# [2.0.0]` or `##[2.0.0]` can be released again, and the line `BREAKING CHANGE: …` with no bullet can go out in a patch.
+- They only know the headings, entries, blocks and warnings that are spelled as in [What's read](#whats-read) and [Warnings](#warnings). Refusing a misspelled heading is only tested, and [some lines are still passed over](#the-limits-of-these-rules).
 - They take your word that `last` is the latest release, that a changelog's greatest stable heading is the latest stable one, and that each entry has the right kind. So pass the tag itself, and not what `git describe` prints: 1.4.2-3-gabc1234 is a pre-release of 1.4.2, and a fix after it gives 1.4.2 again.
 - They assume that Stet's standard library does what it claims, and they don't limit time or memory.
 
 These are only tested:
 - That `cut_release` finds the right entries, kinds and line numbers, and without a target gives the version that `next` gives for them. Generated changelogs are compared with a simple model.
 - When `cut_release` is refused and why, and its channel, counter and build metadata.
+- That a candidate which was cut with a target can be made final with it, unless its entries are all internal or its link warns.
 - Which link it picks, what the added link says and how the added lines end.
 - The wording of each `Refusal`, `InvalidVersion` and `InvalidChangelog`, that a misspelled part's message names the rule that it broke, and that an uncaught one reaches the build's log.
 - The words that `Kind.from_name` reads.
 - That each step in a history of pre-releases and releases gets the version that a simple model gives.
 - That this page's examples, and the versions and groups in its tables, give what's shown, in a project that has added the package.
+- That the examples get a release build there, and so does a script that makes every call and says `must not panic`.
 - That a million entries, and a version with a million identifiers, are handled without a timeout, and that a changelog of 340,000 lines is cut within five seconds.
 
 One rule is checked at run time. If you build or edit a `Version` by its fields and not by parsing, a negative number or a malformed identifier is a mistake in your code, which panics if the compiler doesn't catch it.

@@ -1,4 +1,5 @@
 # Reviews
+Nothing below is still open. The ticket "Mend the release build, three misreadings and a stuck candidate" covered the bug, changed the rules behind gaps 1, 2, 3, 5 and 9, and kept every other answer.
 
 ## 2027-01-07, at 0de59a5
 **No bug found.** Everything was tried through a separate project that had added the package.

@@ -368,6 +368,14 @@ test "a first candidate is made final with its target" {
   expect cut(candidate.text, target: "3.1.0") fails Refusal.target_not_above_last
 }
 
+// This is NOTES.md's open question.
+test "the link that's added for a candidate can itself warn" {
+  text = "## [Unreleased] / ### Fixed / - A / [Unreleased]: u/compare/v0.0.0...HEAD"
+  candidate = cut(text, "rc", "non-breaking", "1.0.0").text
+  expect cut(candidate, target: "1.0.0") fails InvalidChangelog.unmarked_breaking(7)
+  expect cut(candidate.replace("+non-breaking]:", "]:"), target: "1.0.0").version.text() == "1.0.0"
+}
+
 test "a target only hides a change if there's a stable heading" {
   text = "## [Unreleased] / ### Added / - First"
   expect decision(text, target: "0.0.1") == "0.0.1 by line 3, feature: First"
