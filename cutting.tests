@@ -368,7 +368,6 @@ test "a first candidate is made final with its target" {
   expect cut(candidate.text, target: "3.1.0") fails Refusal.target_not_above_last
 }
 
-// This is NOTES.md's open question.
 test "the link that's added for a candidate can itself warn" {
   text = "## [Unreleased] / ### Fixed / - A / [Unreleased]: u/compare/v0.0.0...HEAD"
   candidate = cut(text, "rc", "non-breaking", "1.0.0").text
