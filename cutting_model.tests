@@ -19,6 +19,9 @@ type Quoting = backticks(FenceSize) | tildes(FenceSize) | comment
 // A line that might be taken for the end of a block, or for the start of another.
 type Decoy = shorter | other_fence | indented | with_text | comment_start | comment_end
 
+// Whether an entry's summary marks it as breaking.
+type Marking = unmarked | marked
+
 type Row =
   | unreleased
   | release(Digit, Digit, Digit, Channel?)
@@ -26,7 +29,7 @@ type Row =
   | unknown_group
   | misspelled_release(Misspelling, Label, Digit, Digit, Digit, Channel?)
   | misspelled_group(Misspelling, Kind)
-  | entry(Bool)  // Whether it's marked as breaking.
+  | entry(Marking)
   | warning_entry
   | prose
   | warning(Warning)
@@ -79,7 +82,7 @@ type Pieces = List<Piece> where it.size <= 12
 
 fn rows_of(piece: Piece) -> List<Row> {
   match piece {
-    :change(kind) => [:group(kind), :entry(false)]
+    :change(kind) => [:group(kind), :entry(:unmarked)]
     :pre_release(major, minor, channel) => [:release(major, minor, 0, channel)]
     :row(row) => [row]
   }
@@ -118,7 +121,8 @@ fn spell(row: Row, end: Str) -> Text {
       "{misspelling.start}{label.before}{version}{label.after}"
     }
     :misspelled_group(misspelling, kind) => "{misspelling.start}{group_name(kind)}"
-    :entry(is_marked) => if is_marked { "* BREAKING" } else { "- Breaking" }
+    :entry(:unmarked) => "- Breaking"
+    :entry(:marked) => "* BREAKING"
     :warning_entry => "- Breaking: A"
     :prose => "  - Breaking out, and no breaking changes"
     :warning(warning) => warning.spelled
@@ -130,16 +134,17 @@ fn spell(row: Row, end: Str) -> Text {
 }
 
 fn example_lines(quoting: Quoting, decoy: Decoy) -> List<Text> {
-  (opening, closing): (Text, Text) = match quoting {
-    :backticks(size) => ("`".repeat(size) + "md ~ BREAKING", "`".repeat(size))
-    :tildes(size) => ("~".repeat(size) + " `md`", "~".repeat(size + 1) + " ")
-    :comment => ("<!-- BREAKING", "The end --> BREAKING")
-  }
-
+  // A comment has no fence, so its decoys are made from an ordinary one.
   fence = match quoting {
     :backticks(size) => "`".repeat(size)
     :tildes(size) => "~".repeat(size)
     :comment => "```"
+  }
+
+  (opening, closing): (Text, Text) = match quoting {
+    :backticks(_) => ("{fence}md ~ BREAKING", fence)
+    :tildes(_) => ("{fence} `md`", "{fence}~ ")
+    :comment => ("<!-- BREAKING", "The end --> BREAKING")
   }
 
   decoy_line: Text = match decoy {
@@ -200,7 +205,7 @@ fn model(rows: [Row], channel: Str?, target: Version?) -> (Release, Int) {
     some(:group(kind)) =
       rows[..index].last_where(is_heading) else fail InvalidChangelog.entry_outside_group(line)
     entries.push(Entry {
-      kind: if row == :entry(true) { :breaking } else { kind },
+      kind: if row == :entry(:marked) { :breaking } else { kind },
       summary: spell(row, "")[2..],
     })
 
@@ -302,6 +307,22 @@ fn check_against_model(rows: [Row], channel: Str?, target: Str?, end: Str, final
   }
 }
 
+// Having no channel or no target is tried too.
+fn check_each_channel_and_target(rows: [Row], targets: [Str], end: Str, final_end: Str) {
+  for channel in [none, some("beta"), some("rc")] {
+    check_against_model(rows, channel, none, end, final_end)
+    for target in targets { check_against_model(rows, channel, target, end, final_end) }
+  }
+}
+
+fn check_at_each_position(rows: [Row], extra: Row) {
+  for at in 0..=rows.size {
+    var longer = copy rows
+    longer.insert(at, extra)
+    check_against_model(longer, none, none, "\n", "")
+  }
+}
+
 test "a generated changelog is cut or refused as a simple model says" (
   preamble: Row?,
   pieces: Pieces,
@@ -312,11 +333,8 @@ test "a generated changelog is cut or refused as a simple model says" (
   var rows: List<Row> = if preamble is some(row) { [row, :unreleased] } else { [:unreleased] }
   rows += pieces.flat_map(rows_of)
   end = if is_crlf { "\r\n" } else { "\n" }
-  for channel in [none, some("beta"), some("rc")] {
-    for target in [none, some("{numbers.0}.{numbers.1}.{numbers.2}")] {
-      check_against_model(rows, channel, target, end, if has_final_ending { end } else { "" })
-    }
-  }
+  target = "{numbers.0}.{numbers.1}.{numbers.2}"
+  check_each_channel_and_target(rows, [target], end, if has_final_ending { end } else { "" })
 }
 
 // Generated changelogs seldom have nothing unreleased above a pre-release that has entries.
@@ -335,11 +353,7 @@ test "each pair of earlier releases is followed as the model says" {
   upper = [each(releases)] + rows_of(:change(each(Kind.all)))
   lower = [each(releases)] + rows_of(:change(:feature))
   rows = [Row.unreleased] + unreleased + upper + lower + [Row.link]
-  for channel in [none, some("beta"), some("rc")] {
-    for target in [none, some("0.1.1"), some("1.0.0"), some("1.1.1"), some("2.0.0")] {
-      check_against_model(rows, channel, target, "\n", "")
-    }
-  }
+  check_each_channel_and_target(rows, ["0.1.1", "1.0.0", "1.1.1", "2.0.0"], "\n", "")
 }
 
 test "what's quoted in a block, or only looks like markup, changes nothing wherever it stands" (
@@ -347,14 +361,9 @@ test "what's quoted in a block, or only looks like markup, changes nothing where
   decoy: Decoy,
   lookalike: Lookalike,
 ) {
-  rows: List<Row> = [:unreleased, :group(:fix), :entry(false), :release(1, 0, 0, none), :link]
-  for extra in [Row.example(quoting, decoy), :lookalike(lookalike)] {
-    for at in 0..=rows.size {
-      var longer = copy rows
-      longer.insert(at, extra)
-      check_against_model(longer, none, none, "\n", "")
-    }
-  }
+  rows: List<Row> = [:unreleased, :group(:fix), :entry(:unmarked), :release(1, 0, 0, none), :link]
+  check_at_each_position(rows, :example(quoting, decoy))
+  check_at_each_position(rows, :lookalike(lookalike))
 }
 
 test "each misspelled heading is refused or passed over as the model says, wherever it stands" {
@@ -369,11 +378,5 @@ test "each misspelled heading is refused or passed over as the model says, where
   rows = [Row.unreleased]
     + rows_of(:change(:fix))
     + [Row.release(1, 1, 0, :beta), :release(1, 0, 0, none), :link]
-  for heading in headings {
-    for at in 0..=rows.size {
-      var longer = copy rows
-      longer.insert(at, heading)
-      check_against_model(longer, none, none, "\n", "")
-    }
-  }
+  for heading in headings { check_at_each_position(rows, heading) }
 }
