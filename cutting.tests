@@ -1,3 +1,5 @@
+// Examples of `cut_release`, by subject. cutting_model.tests tries it on generated changelogs.
+
 const today = "2027-01-07"
 
 // In these texts, " / " stands for a line ending.
@@ -15,6 +17,8 @@ fn decision(text: Str, channel: Str? = none, target: Str? = none) -> Text {
 fn below_a_fix(lines: Str) -> Text { "## [Unreleased] / ### Fixed / - A / {lines} / ## [1.4.2]" }
 
 const just_the_fix = "1.4.3 by line 3, fix: A"
+
+// The new text
 
 test "an ordinary release, which can't be cut twice" {
   before = """
@@ -67,6 +71,22 @@ test "an ordinary release, which can't be cut twice" {
   expect cut(released) fails Refusal.no_entries
 }
 
+test "a first release, with CRLF and no final line ending" {
+  expect cut("## [Unreleased]\r\n### Added\r\n- First cut", "alpha", "ci.7") == CutRelease {
+    version: Version.parse("0.1.0-alpha.1+ci.7"),
+    decided_by: Entry { kind: :feature, summary: "First cut" },
+    line_number: 3,
+    text: "## [Unreleased]\r\n\r\n## [0.1.0-alpha.1+ci.7] - 2027-01-07\r\n### Added\r\n- First cut",
+  }
+}
+
+// Which entries count
+
+test "an indented line isn't an entry" {
+  expect decision("## [Unreleased] / ### Fixed /   - B / - A / ## [1.4.2]")
+    == "1.4.3 by line 4, fix: A"
+}
+
 test "a pre-release is promoted with nothing new, past a backport" {
   text = """
     ## [Unreleased]
@@ -95,6 +115,8 @@ test "old entries count only until they're released" {
   expect cut("{top} / ## [1.5.0]") fails Refusal.only_internal
   expect decision("{top} / ## [1.5.0]", "dev") == "1.5.1-dev.1 by line 3, internal: Tidy"
 }
+
+// Code blocks, comments and dividers
 
 test "a marked entry is breaking, unless it's in a code block" {
   top = "## [Unreleased] / ### fixed / * Breaking out of a loop no longer leaks"
@@ -150,13 +172,13 @@ test "a divider or a comment is a group's text, and not an entry" {
   expect cut("## [Unreleased] / - - - / ## [1.4.2]") fails Refusal.no_entries
 }
 
-test "a first release, with CRLF and no final line ending" {
-  expect cut("## [Unreleased]\r\n### Added\r\n- First cut", "alpha", "ci.7") == CutRelease {
-    version: Version.parse("0.1.0-alpha.1+ci.7"),
-    decided_by: Entry { kind: :feature, summary: "First cut" },
-    line_number: 3,
-    text: "## [Unreleased]\r\n\r\n## [0.1.0-alpha.1+ci.7] - 2027-01-07\r\n### Added\r\n- First cut",
-  }
+// Faults, and which is reported first
+
+test "a date is a real day, written as YYYY-MM-DD" {
+  text = "## [Unreleased]\n### Fixed\n- A"
+  expect cut_release(text, "2028-02-29").text.contains("## [0.0.1] - 2028-02-29\n")
+  date = each("2100-02-29", "2027-04-31", "2027-13-01", "2027-01-00", "2027-1-7", "", "{today}\n")
+  expect cut_release(text, date) fails InvalidChangelog.bad_date
 }
 
 test "a fault in the headings is refused, but an impossible date comes first" {
@@ -186,13 +208,6 @@ test "a fault in a section that counts is refused, even with a bad channel" {
   expect decision("{top} / ### Removed /  / ## [1.4.2]") == "1.4.3 by line 3, fix: A"
 }
 
-test "a date is a real day, written as YYYY-MM-DD" {
-  text = "## [Unreleased]\n### Fixed\n- A"
-  expect cut_release(text, "2028-02-29").text.contains("## [0.0.1] - 2028-02-29\n")
-  date = each("2100-02-29", "2027-04-31", "2027-13-01", "2027-01-00", "2027-1-7", "", "{today}\n")
-  expect cut_release(text, date) fails InvalidChangelog.bad_date
-}
-
 test "a bad channel or bad build metadata is reported ahead of having nothing new" {
   expect cut("## [Unreleased] / ## [1.0.0-7] / ### Fixed / - A", "7") fails Refusal.bad_channel
   expect cut(
@@ -202,10 +217,38 @@ test "a bad channel or bad build metadata is reported ahead of having nothing ne
   ) fails Refusal.bad_build
 }
 
-test "an indented line isn't an entry" {
-  expect decision("## [Unreleased] / ### Fixed /   - B / - A / ## [1.4.2]")
-    == "1.4.3 by line 4, fix: A"
+// Misspelled headings
+
+test "a misspelled heading of a version above the last is refused" {
+  heading = each(
+    "##[1.4.3]",
+    " ## [1.4.3]",
+    "# [2.0.0] - 2026-12-01",
+    "# [2.0.0](https://example.org)",
+    "# v2.0.0",
+  )
+
+  expect cut(below_a_fix(heading)) fails InvalidChangelog.bad_heading(4)
 }
+
+test "a misspelled group is refused" {
+  heading = each("###Removed", "#### Breaking", "#### added", " ### Removed", "###\tRemoved")
+  expect cut(below_a_fix("{heading} / - B")) fails InvalidChangelog.unknown_group(4)
+}
+
+test "any other line that begins with a hash is only text" {
+  text = each(
+    "#### 1.4.2 follow-ups",
+    "#123 is fixed too",
+    "#### Upgrading to 2.0.0",
+    "#### Security notes / - B",
+    "## [1.4.1] / #### Removed / - B",
+  )
+
+  expect decision(below_a_fix(text)) == just_the_fix
+}
+
+// Warnings
 
 test "a line that warns is refused if no entry is breaking, even with a bad channel" {
   warning = each(
@@ -250,34 +293,14 @@ test "a warning is no fault if an entry is breaking" {
     == "2.0.0 by line 6, breaking: C"
 }
 
-test "a misspelled heading of a version above the last is refused" {
-  heading = each(
-    "##[1.4.3]",
-    " ## [1.4.3]",
-    "# [2.0.0] - 2026-12-01",
-    "# [2.0.0](https://example.org)",
-    "# v2.0.0",
-  )
-
-  expect cut(below_a_fix(heading)) fails InvalidChangelog.bad_heading(4)
+test "the link that's added for a candidate can itself warn" {
+  text = "## [Unreleased] / ### Fixed / - A / [Unreleased]: u/compare/v0.0.0...HEAD"
+  candidate = cut(text, "rc", "non-breaking", "1.0.0").text
+  expect cut(candidate, target: "1.0.0") fails InvalidChangelog.unmarked_breaking(7)
+  expect cut(candidate.replace("+non-breaking]:", "]:"), target: "1.0.0").version.text() == "1.0.0"
 }
 
-test "a misspelled group is refused" {
-  heading = each("###Removed", "#### Breaking", "#### added", " ### Removed", "###\tRemoved")
-  expect cut(below_a_fix("{heading} / - B")) fails InvalidChangelog.unknown_group(4)
-}
-
-test "any other line that begins with a hash is only text" {
-  text = each(
-    "#### 1.4.2 follow-ups",
-    "#123 is fixed too",
-    "#### Upgrading to 2.0.0",
-    "#### Security notes / - B",
-    "## [1.4.1] / #### Removed / - B",
-  )
-
-  expect decision(below_a_fix(text)) == just_the_fix
-}
+// Targets
 
 test "a target goes into the heading and the links, and can't be cut twice" {
   before = """
@@ -313,12 +336,6 @@ test "a target is cut with a channel and build metadata" {
   expect release.text.lines()[2] == "## [1.0.0-rc.1+ci.7] - 2027-01-07"
 }
 
-test "a candidate is made final under other numbers, but isn't continued with nothing new" {
-  text = "## [Unreleased] / ## [0.10.0-rc.2] / ### Added / - Add --json / ## [0.9.3]"
-  expect decision(text, target: "1.0.0") == "1.0.0 by line 4, feature: Add --json"
-  expect cut(text, "rc", target: "1.0.0") fails Refusal.no_entries
-}
-
 test "a misspelled target is reported after a fault in the changelog, and before having nothing new" {
   expect cut("## [Unreleased] / - A", target: "1.0") fails InvalidChangelog.entry_outside_group(2)
   expect cut(
@@ -338,6 +355,20 @@ test "a target can't hide a change that's only listed under a pre-release" {
   expect cut(text, target: each("1.5.0", "1.6.0")) fails Refusal.target_hides_change
 }
 
+test "a target only hides a change if there's a stable heading" {
+  text = "## [Unreleased] / ### Added / - First"
+  expect decision(text, target: "0.0.1") == "0.0.1 by line 3, feature: First"
+  expect cut("{text} / ## [0.0.1]", target: "0.0.2") fails Refusal.target_hides_change
+}
+
+// Making a candidate final with a target
+
+test "a candidate is made final under other numbers, but isn't continued with nothing new" {
+  text = "## [Unreleased] / ## [0.10.0-rc.2] / ### Added / - Add --json / ## [0.9.3]"
+  expect decision(text, target: "1.0.0") == "1.0.0 by line 4, feature: Add --json"
+  expect cut(text, "rc", target: "1.0.0") fails Refusal.no_entries
+}
+
 test "candidates for a target that skips numbers can be continued and made final" {
   (group, target) = each(("Removed", "3.2.0"), ("Added", "1.5.1"))
   first = cut("## [Unreleased] / ### {group} / - A / ## [1.4.2]", "rc", target: target)
@@ -349,12 +380,12 @@ test "candidates for a target that skips numbers can be continued and made final
   expect cut(second.text, target: target).version.text() == target
 }
 
-test "such a candidate's target isn't remembered" {
+test "a candidate's target isn't remembered for its final release" {
   text = "## [Unreleased] / ## [3.2.0-rc.1] / ### Removed / - A / ## [1.4.2]"
   expect decision(text) == "4.0.0 by line 4, breaking: A"
 }
 
-test "such a candidate's target is refused if someone could be on a compatible stable version" {
+test "a breaking candidate's target is refused if a stable heading is compatible with it" {
   top = "## [Unreleased] / ## [3.2.0-rc.1] / ### Removed / - A"
   below = each(" / ## [3.1.0]", " / ## [1.4.2] / ## [3.0.0]")
   expect cut(top + below, target: "3.2.0") fails Refusal.target_hides_change
@@ -366,17 +397,4 @@ test "a first candidate is made final with its target" {
   expect decision(candidate.text, target: "3.2.0") == "3.2.0 by line 5, breaking: First"
   expect decision(candidate.text) == "4.0.0 by line 5, breaking: First"
   expect cut(candidate.text, target: "3.1.0") fails Refusal.target_not_above_last
-}
-
-test "the link that's added for a candidate can itself warn" {
-  text = "## [Unreleased] / ### Fixed / - A / [Unreleased]: u/compare/v0.0.0...HEAD"
-  candidate = cut(text, "rc", "non-breaking", "1.0.0").text
-  expect cut(candidate, target: "1.0.0") fails InvalidChangelog.unmarked_breaking(7)
-  expect cut(candidate.replace("+non-breaking]:", "]:"), target: "1.0.0").version.text() == "1.0.0"
-}
-
-test "a target only hides a change if there's a stable heading" {
-  text = "## [Unreleased] / ### Added / - First"
-  expect decision(text, target: "0.0.1") == "0.0.1 by line 3, feature: First"
-  expect cut("{text} / ## [0.0.1]", target: "0.0.2") fails Refusal.target_hides_change
 }
