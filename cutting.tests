@@ -80,6 +80,25 @@ test "a first release, with CRLF and no final line ending" {
   }
 }
 
+test "a stale link after a byte order mark is moved, and the mark stays at the start" {
+  text = "\u{feff}[Unreleased]: u/compare/v1.0.0...HEAD / ## [Unreleased] / ### Fixed / - A / "
+    + "## [1.4.2]"
+  released = """
+    \u{feff}[Unreleased]: u/compare/v1.4.3+ci.7...HEAD
+    [1.4.3+ci.7]: u/compare/v1.0.0...v1.4.3+ci.7
+    ## [Unreleased]
+
+    ## [1.4.3+ci.7] - 2027-01-07
+    ### Fixed
+    - A
+    ## [1.4.2]
+    """
+
+  release = cut(text, build: "ci.7")
+  expect release.version.text() == "1.4.3+ci.7" and release.line_number == 4
+  expect release.text == released
+}
+
 // Which entries count
 
 test "an indented line isn't an entry" {
@@ -114,6 +133,31 @@ test "old entries count only until they're released" {
   expect decision("{top} / ## [1.4.2]", "rc") == "1.5.0-rc.2 by line 6, feature: Add --json"
   expect cut("{top} / ## [1.5.0]") fails Refusal.only_internal
   expect decision("{top} / ## [1.5.0]", "dev") == "1.5.1-dev.1 by line 3, internal: Tidy"
+}
+
+test "a yanked heading counts" {
+  expect decision(below_a_fix("## [2.0.0] [YANKED] / ### Removed / - B"))
+    == "2.0.1 by line 3, fix: A"
+  expect decision(below_a_fix("## [2.0.0-beta.1] [YANKED] / ### Removed / - B"))
+    == "2.0.0 by line 6, breaking: B"
+}
+
+test "an entry that says None counts" {
+  expect decision(below_a_fix("### Removed / - None")) == "2.0.0 by line 5, breaking: None"
+}
+
+test "pre-releases that differ only in build metadata both count" {
+  text = "## [Unreleased] / ## [1.5.0-rc.1+a] / ### Fixed / - A / "
+    + "## [1.5.0-rc.1+b] / ### Added / - B / ## [1.4.2]"
+  expect decision(text) == "1.5.0 by line 7, feature: B"
+  expect cut(text, "rc") fails Refusal.no_entries
+}
+
+test "a heading with the largest counter can be followed, but not continued" {
+  text = "## [Unreleased] / ### Fixed / - A / ## [1.0.0-rc.9223372036854775807]"
+  expect decision(text) == "1.0.0 by line 3, fix: A"
+  expect cut(text, "rc") fails Refusal.number_too_large
+  expect decision(text, "rc", "1.0.1") == "1.0.1-rc.1 by line 3, fix: A"
 }
 
 // Code blocks, comments and dividers
@@ -163,6 +207,11 @@ test "a comment can end on its first line, but has to end" {
   expect decision(below_a_fix("{each("<!-- note -->", "<!-->")} / ### Added / - B"))
     == "1.5.0 by line 6, feature: B"
   expect cut(below_a_fix("<!-- / - B")) fails InvalidChangelog.unclosed_comment(4)
+}
+
+test "a block only opens at the start of a line" {
+  expect cut(below_a_fix("  ~~~ /   # 9.0.0 /   ~~~")) fails InvalidChangelog.bad_heading(5)
+  expect decision(below_a_fix("See <!-- / ### Added / - B / -->")) == "1.5.0 by line 6, feature: B"
 }
 
 test "a divider or a comment is a group's text, and not an entry" {
@@ -236,6 +285,18 @@ test "a misspelled group is refused" {
   expect cut(below_a_fix("{heading} / - B")) fails InvalidChangelog.unknown_group(4)
 }
 
+test "a misspelled heading is a group's text, unless its version is above the last" {
+  expect cut(
+    below_a_fix("### Removed / {each("###Added", "##[1.4.1]")}")
+  ) fails InvalidChangelog.group_without_entry(4)
+  expect cut(below_a_fix("### Removed / ##[1.4.3]")) fails InvalidChangelog.bad_heading(5)
+}
+
+test "a version under three hashes is an unknown group, and not a misspelled heading" {
+  expect cut(below_a_fix("### [2.0.0]")) fails InvalidChangelog.unknown_group(4)
+  expect decision(below_a_fix("## [1.4.1] / ### [2.0.0]")) == just_the_fix
+}
+
 test "any other line that begins with a hash is only text" {
   text = each(
     "#### 1.4.2 follow-ups",
@@ -298,6 +359,17 @@ test "the link that's added for a candidate can itself warn" {
   candidate = cut(text, "rc", "non-breaking", "1.0.0").text
   expect cut(candidate, target: "1.0.0") fails InvalidChangelog.unmarked_breaking(7)
   expect cut(candidate.replace("+non-breaking]:", "]:"), target: "1.0.0").version.text() == "1.0.0"
+}
+
+test "a link only warns in a section that counts" {
+  top = "## [Unreleased] / ### Fixed / - A"
+  link = "[Unreleased]: u/compare/v0.9.3...HEAD"
+  candidate = cut("{top} / {link}", "BREAKING", target: "1.0.0")
+  expect candidate.version.text() == "1.0.0-BREAKING.1"
+  expect cut(candidate.text, target: "1.0.0") fails InvalidChangelog.unmarked_breaking(6)
+
+  above_stable = cut("{top} / ## [0.9.3] / {link}", "BREAKING", target: "1.0.0")
+  expect decision(above_stable.text, target: "1.0.0") == "1.0.0 by line 5, fix: A"
 }
 
 // Targets
