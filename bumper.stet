@@ -9,7 +9,7 @@ must terminate
 part cutting
 
 import time
-import ./changelog { decides, most_serious_kind }
+import ./entries { decides, find_deciding, most_serious_kind }
 import ./lines {
   classify, has_unreleased_entry, is_above_headings, is_first_section, is_heading_of,
   is_last_version, is_last_version_at, is_outside_blocks, warns_in_section_that_counts,
@@ -26,8 +26,8 @@ pub type Number = version.Number
 pub type PreReleaseIdentifier = version.PreReleaseIdentifier
 pub type BuildIdentifier = version.BuildIdentifier
 pub type InvalidVersion = version.InvalidVersion
-pub type Kind = changelog.Kind
-pub type Entry = changelog.Entry
+pub type Kind = entries.Kind
+pub type Entry = entries.Entry
 pub type InvalidChangelog = reading.InvalidChangelog
 
 // `decided_by` is the first entry of the most serious kind, and `entry_index` is its position.
@@ -153,7 +153,7 @@ fn release_after(
 
   chosen: Version? = if target is some(text) { parse_target(text) } else { none }
 
-  entry_index = changelog.find_deciding(entries) else fail :no_entries
+  entry_index = find_deciding(entries) else fail :no_entries
   decided_by = entries[entry_index]
   if decided_by.kind == :internal and channel is none { fail :only_internal }
 

@@ -2,7 +2,7 @@
 
 part proofs/lines
 
-import ./changelog { Kind }
+import ./entries { Kind }
 import ./version { Version, is_lower, spelling, spelling_has_no_fault, spelling_is_unique }
 
 pub type Heading = unreleased | release(Version) | malformed

@@ -1,6 +1,6 @@
 // Finds the last version in a changelog, and the entries that count toward the next one.
 
-import ./changelog { Entry, Kind }
+import ./entries { Entry, Kind }
 import ./lines {
   Line, describes, is_in_section_that_counts, is_marked_breaking, is_outside_blocks,
   warns_in_section_that_counts,
