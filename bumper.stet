@@ -9,11 +9,12 @@ must terminate
 part cutting
 
 import time
-import ./entries { decides, find_deciding, most_serious_kind }
-import ./lines {
-  classify, has_unreleased_entry, is_above_headings, is_first_section, is_heading_of,
-  is_last_version, is_last_version_at, is_outside_blocks, warns_in_section_that_counts,
+import ./changelog_spec {
+  has_unreleased_entry, is_above_headings, is_first_section, is_heading_of, is_last_version,
+  is_last_version_at, is_outside_blocks, warns_in_section_that_counts,
 }
+import ./entries { decides, find_deciding, most_serious_kind }
+import ./lines { classify }
 import ./reading { read_outline, warning_is_read }
 import ./version {
   first_fault, fits_identifier_grammar, identifiers_are_lower, is_digits, is_identifier, is_lower,

@@ -4,7 +4,7 @@
 must be proved
 
 import ./bumper { BuildIdentifier, Entry, Refusal, Release, Version, cut_release, next }
-import ./lines { has_unreleased_entry, is_heading_of, is_last_version, is_outside_blocks }
+import ./changelog_spec { has_unreleased_entry, is_heading_of, is_last_version, is_outside_blocks }
 import ./writing { release_reads_back }
 
 // Whether a dependency on ^installed, such as ^1.4.2 or ^0.4.2, covers the other version's numbers.

@@ -1,10 +1,10 @@
 // Finds the last version in a changelog, and the entries that count toward the next one.
 
-import ./entries { Entry, Kind }
-import ./lines {
-  Line, describes, is_in_section_that_counts, is_marked_breaking, is_outside_blocks,
-  warns_in_section_that_counts,
+import ./changelog_spec {
+  is_in_section_that_counts, is_outside_blocks, warns_in_section_that_counts,
 }
+import ./entries { Entry, Kind }
+import ./lines { Line, describes, is_marked_breaking }
 import ./version { Version, is_lower, precedence_is_transitive }
 
 // The number in a case is that of the line at fault, counting from 1.

@@ -2,11 +2,12 @@
 
 part proofs/writing
 
-import ./lines {
-  Line, content_of, has_unreleased_entry, is_above_headings, is_entry, is_last_version,
-  is_last_version_at, nesting_after, nesting_at, is_first_section, is_heading_of, is_outside_blocks,
-  is_section, is_unreleased_label, unmarked, without_mark,
+import ./changelog_spec {
+  has_unreleased_entry, is_above_headings, is_entry, is_first_section, is_heading_of,
+  is_last_version, is_last_version_at, is_outside_blocks, is_section, nesting_after, nesting_at,
+  unmarked,
 }
+import ./lines { Line, is_unreleased_label, without_mark }
 import ./version { Version, first_fault, is_lower, spelling, spelling_is_one_word }
 
 // The line `[Unreleased]: URL/compare/OLD...HEAD`, in pieces that keep its spelling. OLD is
