@@ -10,8 +10,8 @@ part cutting
 
 import time
 import ./changelog_spec {
-  has_unreleased_entry, is_above_headings, is_first_section, is_heading_of, is_last_version,
-  is_last_version_at, is_outside_blocks, warns_in_section_that_counts,
+  has_unreleased_entry, is_above_headings, is_first_section, is_heading_at, is_last_version,
+  is_last_version_at, warns_in_section_that_counts,
 }
 import ./entries { decides, find_deciding, most_serious_kind }
 import ./lines { classify }

@@ -59,8 +59,7 @@ pub fn cut_release(
   prove if warns_in_section_that_counts(before) { release.decided_by.kind == :breaking }
   prove if not outline.has_unreleased_entries {
     any index in 0..before.size {
-      is_outside_blocks(before, index)
-        and is_heading_of(before[index], outline.last)
+      is_heading_at(before, index, outline.last)
         and lines[index] == :section(:release(outline.last))
     }
   }

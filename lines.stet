@@ -54,7 +54,7 @@ pub fn classify(lines: [Str]) -> List<Line> {
 fn classify_line(line: Str) -> Line {
   claim nesting_after(:outside, line)
     == if result is :opening(block) { nesting_of(block) } else { :outside }
-  claim describes(result, line, true)
+  claim describes(result, line, is_outside: true)
 
   content = without_mark(line).trim_end()
   if read_fence(content) is some(block) { return :opening(block) }
@@ -193,13 +193,13 @@ spec fn nesting_of(open: Block?) -> Nesting {
   }
 }
 
-// Whether the code's reading of a line agrees with the claims'. A live line is outside any block.
-pub spec fn describes(found: Line, line: [u8], is_live: Bool) -> Bool {
-  (found is :section(_)) == (is_live and is_section(line))
-    and (found is :entry(_)) == (is_live and is_entry(line))
-    and (if found is :text(_) { is_live })
-    and (if is_live and is_warning(line) { found.warns() })
+// Whether the code's reading of a line agrees with the claims'.
+pub spec fn describes(found: Line, line: [u8], is_outside: Bool) -> Bool {
+  (found is :section(_)) == (is_outside and is_section(line))
+    and (found is :entry(_)) == (is_outside and is_entry(line))
+    and (if found is :text(_) { is_outside })
+    and (if is_outside and is_warning(line) { found.warns() })
     and every version: Version {
-      (found == :section(:release(version))) == (is_live and is_heading_of(line, version))
+      (found == :section(:release(version))) == (is_outside and is_heading_of(line, version))
     }
 }

@@ -4,7 +4,7 @@
 must be proved
 
 import ./bumper { BuildIdentifier, Entry, Refusal, Release, Version, cut_release, next }
-import ./changelog_spec { has_unreleased_entry, is_heading_of, is_last_version, is_outside_blocks }
+import ./changelog_spec { has_unreleased_entry, is_heading_at, is_last_version }
 import ./writing { release_reads_back }
 
 // Whether a dependency on ^installed, such as ^1.4.2 or ^0.4.2, covers the other version's numbers.
@@ -146,12 +146,7 @@ pub proof fn cut_release_hides_no_change(
   installed: Version,
   later: Version,
 ) {
-  spec lines = text.bytes.parts('\n')
-
-  require index < lines.size,
-    is_outside_blocks(lines, index),
-    is_heading_of(lines[index], installed)
-  require installed.pre_release.is_empty()
+  require is_heading_at(text.bytes.parts('\n'), index, installed), installed.pre_release.is_empty()
 
   claim if cut_release(text, date, channel, build, target) returns release
       and not later.precedes(release.version) {

@@ -255,10 +255,15 @@ spec fn has_warning(lines: [Line], last_stable: Version?) -> Bool {
 }
 
 spec fn is_under_heading_that_counts(lines: [Line], index: Int, last_stable: Version?) -> Bool {
-  index <= lines.size and any above in 0..index {
-    counts(lines[above], last_stable)
-      and every at in above + 1..index { lines[at] is not :section(_) }
+  any above in 0..index {
+    is_under(lines, index, above) and counts(lines[above], last_stable)
   }
+}
+
+// Whether no other section starts between the heading and this line.
+spec fn is_under(lines: [Line], index: Int, heading_index: Int) -> Bool {
+  0 <= heading_index < index <= lines.size
+    and every between in heading_index + 1..index { lines[between] is not :section(_) }
 }
 
 spec fn counts(line: Line, last_stable: Version?) -> Bool {
@@ -269,10 +274,7 @@ spec fn counts(line: Line, last_stable: Version?) -> Bool {
 }
 
 pub spec fn is_entry_in_section(lines: [Line], heading_index: Int) -> Bool {
-  0 <= heading_index and any index in heading_index + 1..lines.size {
-    lines[index] is :entry(_)
-      and every at in heading_index + 1..index { lines[at] is not :section(_) }
-  }
+  any index, line in lines { line is :entry(_) and is_under(lines, index, heading_index) }
 }
 
 // A warning that the claims find in the text is one that the code finds in its lines.
