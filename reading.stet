@@ -1,11 +1,13 @@
 // Finds the last version in a changelog, and the entries that count toward the next one.
 
+part proofs/reading
+
 import ./changelog_spec {
   is_in_section_that_counts, is_outside_blocks, warns_in_section_that_counts,
 }
 import ./entries { Entry, Kind }
 import ./lines { Line, describes, is_marked_breaking }
-import ./version { Version, is_lower, precedence_is_transitive }
+import ./version { Version, is_lower, lower_is_below_the_rest }
 
 // The number in a case is that of the line at fault, counting from 1.
 pub type InvalidChangelog =
@@ -65,14 +67,8 @@ pub fn read_outline(lines: [Line]) -> Outline fails InvalidChangelog {
 
   claim if succeeds { result.unreleased_index < lines.size }
   claim if succeeds and result.changes.entries.size > 0 { result.unreleased_index + 1 < lines.size }
-  claim if succeeds {
-    every line in lines {
-      if line is :section(:release(version)) { not is_lower(result.last, version) }
-    }
-  }
-
-  claim if succeeds { is_greatest(result.last_stable, lines, true) }
-  claim if succeeds and result.last_stable is some(stable) { stable.pre_release.size == 0 }
+  claim if succeeds { is_below_no_heading(result.last, lines) }
+  claim if succeeds { is_last_stable(result.last_stable, lines) }
   claim if succeeds {
     result.has_unreleased_entries == is_entry_in_section(lines, result.unreleased_index)
   }
@@ -83,8 +79,7 @@ pub fn read_outline(lines: [Line]) -> Outline fails InvalidChangelog {
 
   // Without an unreleased entry, only a pre-release can have entries that count.
   claim if succeeds and result.changes.entries.size > 0 and not result.has_unreleased_entries {
-    result.last.pre_release.size > 0
-      and any line in lines { line == :section(:release(result.last)) }
+    result.last.pre_release.size > 0 and is_in_heading(result.last, lines)
   }
 
   unreleased_index = lines.find_where(line => line is :section(_)) else fail :no_section
@@ -92,7 +87,7 @@ pub fn read_outline(lines: [Line]) -> Outline fails InvalidChangelog {
 
   last = greatest_version(lines) else Version { major: 0, minor: 0, patch: 0 }
   check_headings(lines, unreleased_index, last)
-  last_stable = greatest_version(lines, is_stable_only: true)
+  last_stable = greatest_stable_version(lines)
 
   Outline {
     unreleased_index,
@@ -132,27 +127,38 @@ fn check_headings(lines: [Line], first_index: Size, last: Version) fails Invalid
   }
 }
 
-fn greatest_version(lines: [Line], is_stable_only: Bool = false) -> Version? {
-  claim is_greatest(result, lines, is_stable_only)
-  claim if is_stable_only and result is some(found) { found.pre_release.size == 0 }
+fn greatest_version(lines: [Line]) -> Version? {
+  claim if result is some(found) {
+    is_in_heading(found, lines) and is_below_no_heading(found, lines)
+  } else {
+    every line in lines { line is not :section(:release(_)) }
+  }
 
   var greatest: Version? = none
   for line in lines {
-    :section(:release(version)) = line else continue
-    if is_stable_only and version.is_pre_release() { continue }
-    if greatest is some(earlier) and not earlier.precedes(version) { continue }
-    prove every other: Version {
-      if greatest is some(earlier) and is_lower(version, other) { is_lower(earlier, other) }
-    } by {
-      if greatest is some(earlier) and is_lower(version, other) {
-        precedence_is_transitive(earlier, version, other)
-      }
-    }
-
-    greatest = version
+    if line is :section(:release(version)) { keep_greater(edit greatest, version) }
   }
 
   greatest
+}
+
+fn greatest_stable_version(lines: [Line]) -> Version? {
+  claim is_last_stable(result, lines)
+
+  var greatest: Version? = none
+  for line in lines {
+    if line is :section(:release(version)) and not version.is_pre_release() {
+      keep_greater(edit greatest, version)
+    }
+  }
+
+  greatest
+}
+
+fn keep_greater(edit greatest: Version?, version: Version) {
+  if greatest is some(earlier) and not earlier.precedes(version) { return }
+  proof if greatest is some(earlier) { lower_is_below_the_rest(earlier, version) }
+  greatest = version
 }
 
 // Returns the entries of Unreleased, and of each pre-release that's above every stable version.
@@ -236,14 +242,23 @@ fn group_has_only_text(below_heading: [Line]) -> Bool {
   has_text
 }
 
-spec fn is_greatest(greatest: Version?, lines: [Line], is_stable_only: Bool) -> Bool {
-  (if greatest is some(found) {
-    any line in lines { line == :section(:release(found)) }
+spec fn is_in_heading(version: Version, lines: [Line]) -> Bool {
+  any line in lines { line == :section(:release(version)) }
+}
+
+spec fn is_below_no_heading(version: Version, lines: [Line]) -> Bool {
+  every line in lines {
+    if line is :section(:release(other)) { not is_lower(version, other) }
+  }
+}
+
+spec fn is_last_stable(last_stable: Version?, lines: [Line]) -> Bool {
+  (if last_stable is some(stable) {
+    stable.pre_release.size == 0 and is_in_heading(stable, lines)
   })
     and every line in lines {
-      if line is :section(:release(version))
-          and (version.pre_release.size == 0 or not is_stable_only) {
-        greatest is some(found) and not is_lower(found, version)
+      if line is :section(:release(version)) and version.pre_release.size == 0 {
+        last_stable is some(stable) and not is_lower(stable, version)
       }
     }
 }
@@ -273,26 +288,6 @@ spec fn counts(line: Line, last_stable: Version?) -> Bool {
     }
 }
 
-pub spec fn is_entry_in_section(lines: [Line], heading_index: Int) -> Bool {
+spec fn is_entry_in_section(lines: [Line], heading_index: Int) -> Bool {
   any index, line in lines { line is :entry(_) and is_under(lines, index, heading_index) }
-}
-
-// A warning that the claims find in the text is one that the code finds in its lines.
-pub proof fn warning_is_read(text_lines: [[u8]], lines: [Line], last_stable: Version?) {
-  require lines.size == text_lines.size, is_greatest(last_stable, lines, true)
-  require if last_stable is some(stable) { stable.pre_release.size == 0 }
-  require every index, line in lines {
-    describes(line, text_lines[index], is_outside_blocks(text_lines, index))
-  }
-
-  claim if warns_in_section_that_counts(text_lines) { has_warning(lines, last_stable) }
-
-  prove every index in 0..lines.size {
-    every above in 0..index {
-      if is_in_section_that_counts(text_lines, index, above) {
-        counts(lines[above], last_stable)
-          and is_under_heading_that_counts(lines, index, last_stable)
-      }
-    }
-  }
 }

@@ -28,6 +28,16 @@ pub proof fn exactly_one_comes_first(a: Version, b: Version) {
   identifier_order_is_total(a.pre_release, b.pre_release)
 }
 
+// What's above a version is above every lower one too.
+pub proof fn lower_is_below_the_rest(low: Version, high: Version) {
+  require is_lower(low, high)
+  claim every other: Version {
+    if is_lower(high, other) { is_lower(low, other) }
+  } by {
+    if is_lower(high, other) { precedence_is_transitive(low, high, other) }
+  }
+}
+
 // What's above the last version is above everything that the last version isn't below.
 pub proof fn not_above_is_below(other: Version, last: Version, next: Version) {
   require is_lower(last, next)
