@@ -60,6 +60,9 @@ pub data Outline {
   changes: Changes,
 }
 
+// A section's body is the lines below its heading, up to the next section's.
+type Section { heading_index: Size, body: [Line] }
+
 pub fn read_outline(lines: [Line]) -> Outline fails InvalidChangelog {
   claim if succeeds {
     result.unreleased_index == lines.find_where(line => line is :section(_))
@@ -161,7 +164,7 @@ fn keep_greater(edit greatest: Version?, version: Version) {
   greatest = version
 }
 
-// Returns the entries of Unreleased, and of each pre-release that's above every stable version.
+// Returns the entries of the sections that count.
 fn read_changes(lines: [Line], last_stable: Version?) -> Changes fails InvalidChangelog {
   claim if succeeds and result.entries.size > 0 {
     any index in 0..lines.size {
@@ -173,52 +176,101 @@ fn read_changes(lines: [Line], last_stable: Version?) -> Changes fails InvalidCh
     any entry in result.entries { entry.kind == :breaking }
   }
 
-  var entries = List<Entry>(), line_numbers = List<Int>()
-  var is_counted = false, group_kind: Kind? = none, first_warning: Int? = none
-  for index, line in lines {
-    invariant is_counted == is_under_heading_that_counts(lines, index, last_stable)
-    invariant if first_warning is none {
-      every at in 0..index {
-        not (is_under_heading_that_counts(lines, at, last_stable) and lines[at].warns())
-      }
-    }
+  sections = sections_that_count(lines, last_stable)
+  var changes = Changes { entries: [], line_numbers: [] }
+  for section in sections { add_entries(edit changes, section) }
 
-    line_number = index + 1
-    if is_counted and first_warning is none and line.warns() { first_warning = line_number }
-    match line {
-      :section(heading) => {
-        is_released = heading is :release(version)
-          and last_stable is some(stable)
-          and not stable.precedes(version)
-        is_counted = not is_released
-        group_kind = none
-      }
-      :group(kind) if is_counted => {
-        if kind is none { fail :unknown_group(line_number) }
-
-        // A change that's described without a bullet would be left out of the version.
-        if group_has_only_text(lines[index + 1..]) { fail :group_without_entry(line_number) }
-        group_kind = kind
-      }
-      :entry(summary) if is_counted => {
-        kind = group_kind else fail :entry_outside_group(line_number)
-        entries.push(Entry {
-          kind: if is_marked_breaking(summary) { :breaking } else { kind },
-          summary,
-        })
-
-        line_numbers.push(line_number)
-      }
-      :text(_) if is_counted and line.is_misspelled_group() => fail :unknown_group(line_number)
-      else => {}
-    }
-  }
-
-  if first_warning is some(line_number) and not entries.any(entry => entry.kind == :breaking) {
+  has_breaking_entry = changes.entries.any(entry => entry.kind == :breaking)
+  if not has_breaking_entry and first_warning(sections) is some(line_number) {
     fail :unmarked_breaking(line_number)
   }
 
-  Changes { entries, line_numbers }
+  changes
+}
+
+// Unreleased counts, and so does each pre-release that's above every stable version.
+fn sections_that_count(lines: [Line], last_stable: Version?) -> List<Section> {
+  claim every section in result {
+    is_section_of(section, lines) and counts(lines[section.heading_index], last_stable)
+  }
+
+  claim every index, line in lines {
+    if counts(line, last_stable) {
+      any section in result { section.heading_index == index }
+    }
+  }
+
+  var sections = List<Section>()
+  for index, line in lines {
+    :section(heading) = line else continue
+    is_released =
+      heading is :release(version) and last_stable is some(stable) and not stable.precedes(version)
+    if not is_released { sections.push(section_at(lines, index)) }
+  }
+
+  sections
+}
+
+fn section_at(lines: [Line], heading_index: Size) -> Section {
+  require heading_index < lines.size
+  claim result.heading_index == heading_index and is_section_of(result, lines)
+
+  below = lines[heading_index + 1..]
+  size = below.find_where(line => line is :section(_)) else below.size
+  Section { heading_index, body: below[..size] }
+}
+
+fn Section.line_number(self, body_index: Size) -> Int { @heading_index + body_index + 2 }
+
+fn add_entries(edit changes: Changes, section: Section) fails InvalidChangelog {
+  claim if changes.entries.size > old changes.entries.size {
+    any line in section.body { line is :entry(_) }
+  }
+
+  var group_kind: Kind? = none
+  for index, line in section.body {
+    line_number = section.line_number(index)
+    match line {
+      :group(kind) => {
+        group_kind = kind else fail :unknown_group(line_number)
+
+        // A change that's described without a bullet would be left out of the version.
+        if group_has_only_text(section.body[index + 1..]) { fail :group_without_entry(line_number) }
+      }
+      :entry(summary) => {
+        kind = group_kind else fail :entry_outside_group(line_number)
+        changes.add(summary, kind, line_number)
+      }
+      :text(_) if line.is_misspelled_group() => fail :unknown_group(line_number)
+      else => {}
+    }
+  }
+}
+
+fn Changes.add(edit self, summary: Str, group_kind: Kind, line_number: Int) {
+  @entries.push(Entry {
+    kind: if is_marked_breaking(summary) { :breaking } else { group_kind },
+    summary,
+  })
+
+  @line_numbers.push(line_number)
+}
+
+// Returns the number of the first line that warns.
+fn first_warning(sections: [Section]) -> Int? {
+  claim if result is none {
+    every section in sections {
+      every line in section.body { not line.warns() }
+    }
+  }
+
+  for section in sections {
+    if section.body.find_where(line => line.warns()) is some(index) {
+      return section.line_number(index)
+    }
+  }
+
+  none
 }
 
 fn section_has_entry(lines: [Line], heading_index: Size) -> Bool {
@@ -240,6 +292,15 @@ fn group_has_only_text(below_heading: [Line]) -> Bool {
   }
 
   has_text
+}
+
+// The claims above use the definitions below, which are kept apart from the code on purpose.
+
+spec fn is_section_of(section: Section, lines: [Line]) -> Bool {
+  end = section.heading_index + 1 + section.body.size
+  is_under(lines, end, section.heading_index)
+    and section.body == lines[section.heading_index + 1..end]
+    and (end == lines.size or lines[end] is :section(_))
 }
 
 spec fn is_in_heading(version: Version, lines: [Line]) -> Bool {
