@@ -37,8 +37,7 @@ pub fn cut_release(
 
   if time.Date.parse(date) is none { fail InvalidChangelog.bad_date }
 
-  text_lines = text.split('\n').list()
-  lines = classify(text_lines)
+  lines = classify(text)
   outline = read_outline(lines)
 
   // Old entries can make a pre-release final or change its channel, but can't continue it. They're
@@ -55,12 +54,12 @@ pub fn cut_release(
   // The outline agrees with how the claims read the text.
   prove is_first_section(before, outline.unreleased_index)
   prove if outline.has_unreleased_entries { has_unreleased_entry(before) }
-  proof warning_is_read(before, lines, outline.last_stable)
+  proof warning_is_read(lines, outline.last_stable)
   prove if warns_in_section_that_counts(before) { release.decided_by.kind == :breaking }
   prove if not outline.has_unreleased_entries {
     any index in 0..before.size {
       is_heading_at(before, index, outline.last)
-        and lines[index] == :section(:release(outline.last))
+        and lines[index].role == :section(:release(outline.last))
     }
   }
 
@@ -76,7 +75,7 @@ pub fn cut_release(
     version: release.version,
     decided_by: release.decided_by,
     line_number: outline.changes.line_numbers[release.entry_index],
-    text: add_release(text_lines, lines, outline.unreleased_index, release.version, date),
+    text: add_release(lines, outline.unreleased_index, release.version, date),
   }
 }
 

@@ -299,7 +299,7 @@ fn check_against_model(rows: [Row], channel: Str?, target: Str?, end: Str, final
 
   headed = rows.filter_map(version_of) + rows.filter_map(misspelled_version_of)
   expect headed.all(version => version.precedes(release.version))
-  reread = read_outline(classify(release.text.split('\n').list()))
+  reread = read_outline(classify(release.text))
   expect reread.last == release.version and not reread.has_unreleased_entries
   expect cut_release(release.text, today, channel, target: target) fails Refusal.no_entries
   if channel is not none and numbers is some(final) and release.decided_by.kind != :internal {

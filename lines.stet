@@ -9,12 +9,13 @@ import ./changelog_spec {
 import ./entries { Kind }
 import ./version { Version, spelling, spelling_has_no_fault, spelling_is_unique }
 
-pub type Heading = unreleased | release(Version) | malformed
+// The version is boxed so that a line stays small, which makes a long changelog faster to read.
+pub type Heading = unreleased | release(Box<Version>) | malformed
 
 // A code block holds the character and the length of the fence that opened it.
 pub type Block = code(u8, Size) | comment
 
-pub type Line =
+pub type Role =
   | section(Heading)
   | group(Kind?)  // An unknown group has no kind.
   | entry(Str)
@@ -24,42 +25,47 @@ pub type Line =
   | text(Str)
   | blank
 
-// Takes a text that was split at each LF.
-pub fn classify(lines: [Str]) -> List<Line> {
-  claim result.size == lines.size
-  claim every index, line in result {
-    describes(line, lines[index], is_outside_blocks(lines, index))
-  }
+// `raw` is the line as it was written, without its LF but with any CR.
+pub data Line { raw: Str, role: Role }
 
-  var classified = List<Line>(), open: Block? = none
-  classified.reserve(lines.size)
-  for index, line in lines {
-    invariant classified.size == index
-    invariant nesting_of(open) == nesting_at(lines, index)
+pub fn classify(text: Str) -> List<Line> {
+  spec raw_lines = text.bytes.parts('\n')
+
+  claim raw_lines_of(result) == raw_lines and is_classified(result)
+
+  var lines = List<Line>(), open: Block? = none
+  lines.reserve(text.count("\n") + 1)
+  for raw in text.split('\n') {
+    invariant lines.size <= raw_lines.size and _rest.remaining() == raw_lines[lines.size..]
+    invariant nesting_of(open) == nesting_at(raw_lines, lines.size)
+    invariant every index, line in lines {
+      line.raw == raw_lines[index]
+        and describes(line.role, line.raw, is_outside_blocks(raw_lines, index))
+    }
 
     if open is some(block) {
-      if closes(line, block) { open = none }
-      classified.push(if open is none { :closing } else { :enclosed })
+      if closes(raw, block) { open = none }
+      lines.push(Line { raw, role: if open is none { :closing } else { :enclosed } })
     } else {
-      found = classify_line(line)
-      if found is :opening(block) { open = block }
-      classified.push(found)
+      role = role_of(raw)
+      if role is :opening(block) { open = block }
+      lines.push(Line { raw, role })
     }
   }
 
-  classified
+  lines
 }
 
 // Takes a line that isn't in a block.
-fn classify_line(line: Str) -> Line {
-  claim nesting_after(:outside, line)
+fn role_of(raw: Str) -> Role {
+  claim nesting_after(:outside, raw)
     == if result is :opening(block) { nesting_of(block) } else { :outside }
-  claim describes(result, line, is_outside: true)
+  claim describes(result, raw, is_outside: true)
 
-  content = without_mark(line).trim_end()
+  content = without_mark(raw).trim_end()
   if read_fence(content) is some(block) { return :opening(block) }
   if content.starts_with("<!--") {
-    return if closes(line, :comment) { :enclosed } else { :opening(:comment) }
+    return if closes(raw, :comment) { :enclosed } else { :opening(:comment) }
   }
 
   if content.strip_prefix("## ") is some(title) { return :section(read_heading(title)) }
@@ -84,8 +90,8 @@ fn read_fence(content: Str) -> Block? {
   if content.bytes[size..].has('`') { none } else { :code('`', size) }
 }
 
-fn closes(line: Str, block: Block) -> Bool {
-  content = without_mark(line).trim_end()
+fn closes(raw: Str, block: Block) -> Bool {
+  content = without_mark(raw).trim_end()
   match block {
     :code(character, size) => content.size >= size and content.bytes.all(byte => byte == character)
     :comment => content.contains("-->")
@@ -100,10 +106,10 @@ fn is_divider(content: Str) -> Bool {
 }
 
 // Some editors begin a file with a byte order mark, which would hide a heading there.
-pub fn without_mark(line: Str) -> Str {
-  claim result == unmarked(line)
+pub fn without_mark(raw: Str) -> Str {
+  claim result == unmarked(raw)
 
-  line.trim_prefix("\u{feff}")
+  raw.trim_prefix("\u{feff}")
 }
 
 pub fn is_unreleased_label(label: Str) -> Bool { label.equals_no_case_ascii("[Unreleased]") }
@@ -127,7 +133,7 @@ fn read_heading(title: Str) -> Heading {
     spelling_is_unique(version, parsed)
   }
 
-  :release(parsed)
+  :release(Box.of(parsed))
 }
 
 table kind_of_group(lowercase_name: Str) -> Kind? {
@@ -142,19 +148,19 @@ const spacing = ascii_set(" \t")
 const label_ends = ascii_set("] ")
 
 // Returns the title of a line that looks like a heading, but starts no section or group.
-fn Line.misspelled_title(self) -> Str? {
+fn Role.misspelled_title(self) -> Str? {
   :text(text) = self else return none
   after_hash = try text.trim_start_chars(spacing).strip_prefix("#")
   after_hash.trim_start_chars("#").trim_start_chars(spacing)
 }
 
-pub fn Line.misspelled_version(self) -> Version? {
+pub fn Role.misspelled_version(self) -> Version? {
   title = try @misspelled_title()
   (name, _) = title.trim_prefix("[").trim_prefix("v").cut_in(label_ends)
   Version.parse(name) catch _ { return none }
 }
 
-pub fn Line.is_misspelled_group(self) -> Bool {
+pub fn Role.is_misspelled_group(self) -> Bool {
   @misspelled_title() is some(title) and kind_of_group(title.lower_ascii()) is not none
 }
 
@@ -164,7 +170,7 @@ pub fn is_marked_breaking(summary: Str) -> Bool {
 }
 
 // Whether the line speaks of a breaking change, though it may not be an entry or marked as one.
-pub fn Line.warns(self) -> Bool {
+pub fn Role.warns(self) -> Bool {
   claim result == (self is :entry(words) | :text(words) and holds_warning(words))
 
   :entry(text) | :text(text) = self else return false
@@ -193,13 +199,21 @@ spec fn nesting_of(open: Block?) -> Nesting {
   }
 }
 
-// Whether the code's reading of a line agrees with the claims'.
-pub spec fn describes(found: Line, line: [u8], is_outside: Bool) -> Bool {
-  (found is :section(_)) == (is_outside and is_section(line))
-    and (found is :entry(_)) == (is_outside and is_entry(line))
-    and (if found is :text(_) { is_outside })
-    and (if is_outside and is_warning(line) { found.warns() })
+pub spec fn raw_lines_of(lines: [Line]) -> [[u8]] { lines.map(line => line.raw.bytes) }
+
+// Whether the code's reading of every line agrees with the claims'.
+pub spec fn is_classified(lines: [Line]) -> Bool {
+  every index, line in lines {
+    describes(line.role, line.raw, is_outside_blocks(raw_lines_of(lines), index))
+  }
+}
+
+spec fn describes(role: Role, raw: [u8], is_outside: Bool) -> Bool {
+  (role is :section(_)) == (is_outside and is_section(raw))
+    and (role is :entry(_)) == (is_outside and is_entry(raw))
+    and (if role is :text(_) { is_outside })
+    and (if is_outside and is_warning(raw) { role.warns() })
     and every version: Version {
-      (found == :section(:release(version))) == (is_outside and is_heading_of(line, version))
+      (role == :section(:release(version))) == (is_outside and is_heading_of(raw, version))
     }
 }

@@ -1,8 +1,7 @@
 test "a section's heading is Unreleased in any letter case, or a version and then anything" {
-  expect classify_line("## [{each("Unreleased", "UNRELEASED", "unreleased")}]")
-    == :section(:unreleased)
-  expect classify_line("## [1.5.0-rc.1+ci.7]{each("", " - 2026-11-30 [YANKED]", " ]")}")
-    == :section(:release(Version.parse("1.5.0-rc.1+ci.7")))
+  expect role_of("## [{each("Unreleased", "UNRELEASED", "unreleased")}]") == :section(:unreleased)
+  expect role_of("## [1.5.0-rc.1+ci.7]{each("", " - 2026-11-30 [YANKED]", " ]")}")
+    == :section(:release(Box.of(Version.parse("1.5.0-rc.1+ci.7"))))
 }
 
 test "any other section heading is malformed" {
@@ -21,7 +20,7 @@ test "any other section heading is malformed" {
     "[]",
   )
 
-  expect classify_line("## {title}") == :section(:malformed)
+  expect role_of("## {title}") == :section(:malformed)
 }
 
 test "a group's name gives its kind, in any letter case" {
@@ -36,31 +35,30 @@ test "a group's name gives its kind, in any letter case" {
     ("Internal", :internal),
   )
 
-  expect classify_line("### {each("{name}", name.lower_ascii(), name.upper_ascii())}")
-    == :group(kind)
+  expect role_of("### {each("{name}", name.lower_ascii(), name.upper_ascii())}") == :group(kind)
 }
 
 test "any other group is unknown" {
-  expect classify_line("### {each("Misc", "Fix", "Breaking changes", " Added")}") == :group(none)
+  expect role_of("### {each("Misc", "Fix", "Breaking changes", " Added")}") == :group(none)
 }
 
 test "an entry's summary is the rest of its line, trimmed" {
-  expect classify_line("{each("-", "*", "+")}  \tAdd  --json ") == :entry("Add  --json")
+  expect role_of("{each("-", "*", "+")}  \tAdd  --json ") == :entry("Add  --json")
 }
 
 test "an empty bullet or heading, an indented line or any other line is only text" {
   line = each("- ", "* \t", "## ", "### ", "  - A", "\t- A", " ## [1.4.2]", " ```", "-A", "#### A")
-  expect classify_line(line) == :text(line.trim_end())
+  expect role_of(line) == :text(line.trim_end())
 }
 
 test "trailing whitespace and a byte order mark are ignored" {
   line = each("", "## [Unreleased]", "## [1.4.2]", "### Fixed", "- A", "```")
-  expect classify_line("{each("", "\u{feff}")}{line}{each(" ", "\r", " \t\r")}")
-    == classify_line(line)
+  expect role_of("{each("", "\u{feff}")}{line}{each(" ", "\r", " \t\r")}") == role_of(line)
 }
 
 test "nothing in a code block is a heading or an entry" {
-  expect classify(["```md", "## [9.0.0]", "### Removed", "- A", "", "````", "- B", ""]) == [
+  lines = classify("```md\n## [9.0.0]\n### Removed\n- A\n\n````\n- B\n")
+  expect lines.map(line => line.role) == [
     :opening(:code('`', 3)),
     :enclosed,
     :enclosed,
@@ -73,8 +71,8 @@ test "nothing in a code block is a heading or an entry" {
 }
 
 test "a divider has three or more of one mark, and only spaces between them" {
-  expect classify_line(each("- - -", "* * *", "-   --", "* ** *", "---")) is :text(_)
-  expect classify_line(each("- -", "* *", "+ + +", "- * *", "- - - A", "- -\t-")) is :entry(_)
+  expect role_of(each("- - -", "* * *", "-   --", "* ** *", "---")) is :text(_)
+  expect role_of(each("- -", "* *", "+ + +", "- * *", "- - - A", "- -\t-")) is :entry(_)
 }
 
 test is_marked_breaking {
@@ -88,7 +86,7 @@ test is_marked_breaking {
   "Not BREAKING"                   => false
 }
 
-fn warns(line: Str) -> Bool { classify_line(line).warns() }
+fn warns(line: Str) -> Bool { role_of(line).warns() }
 
 test warns {
   "UNBREAKING"               => true
@@ -110,7 +108,7 @@ test warns {
 }
 
 fn misspelled_version(line: Str) -> Text? {
-  classify_line(line).misspelled_version().map(version => version.text())
+  role_of(line).misspelled_version().map(version => version.text())
 }
 
 test misspelled_version {

@@ -2,11 +2,9 @@
 
 part proofs/reading
 
-import ./changelog_spec {
-  is_in_section_that_counts, is_outside_blocks, warns_in_section_that_counts,
-}
+import ./changelog_spec { is_in_section_that_counts, warns_in_section_that_counts }
 import ./entries { Entry, Kind }
-import ./lines { Line, describes, is_marked_breaking }
+import ./lines { Line, is_classified, is_marked_breaking, raw_lines_of }
 import ./version { Version, is_lower, lower_is_below_the_rest }
 
 // The number in a case is that of the line at fault, counting from 1.
@@ -65,7 +63,7 @@ type Section { heading_index: Size, body: [Line] }
 
 pub fn read_outline(lines: [Line]) -> Outline fails InvalidChangelog {
   claim if succeeds {
-    result.unreleased_index == lines.find_where(line => line is :section(_))
+    result.unreleased_index == lines.find_where(line => line.role is :section(_))
   }
 
   claim if succeeds { result.unreleased_index < lines.size }
@@ -85,7 +83,7 @@ pub fn read_outline(lines: [Line]) -> Outline fails InvalidChangelog {
     result.last.pre_release.size > 0 and is_in_heading(result.last, lines)
   }
 
-  unreleased_index = lines.find_where(line => line is :section(_)) else fail :no_section
+  unreleased_index = lines.find_where(line => line.role is :section(_)) else fail :no_section
   check_blocks(lines)
 
   last = greatest_version(lines) else Version { major: 0, minor: 0, patch: 0 }
@@ -102,8 +100,8 @@ pub fn read_outline(lines: [Line]) -> Outline fails InvalidChangelog {
 }
 
 fn check_blocks(lines: [Line]) fails InvalidChangelog {
-  index = lines.find_last_where(line => line is :opening(_) | :closing) else return
-  if lines[index] is :opening(block) {
+  index = lines.find_last_where(line => line.role is :opening(_) | :closing) else return
+  if lines[index].role is :opening(block) {
     match block {
       :code(_, _) => fail :unclosed_code_block(index + 1)
       :comment => fail :unclosed_comment(index + 1)
@@ -114,16 +112,16 @@ fn check_blocks(lines: [Line]) fails InvalidChangelog {
 fn check_headings(lines: [Line], first_index: Size, last: Version) fails InvalidChangelog {
   claim if succeeds {
     every index, line in lines {
-      if index != first_index and line is :section(heading) { heading is :release(_) }
+      if index != first_index and line.role is :section(heading) { heading is :release(_) }
     }
   }
 
   for index, line in lines {
-    fits = if line is :section(heading) {
+    fits = if line.role is :section(heading) {
       if index == first_index { heading is :unreleased } else { heading is :release(_) }
     } else {
       // If such a version were passed over, it could be released again.
-      not (line.misspelled_version() is some(version) and last.precedes(version))
+      not (line.role.misspelled_version() is some(version) and last.precedes(version))
     }
 
     if not fits { fail :bad_heading(index + 1) }
@@ -134,12 +132,12 @@ fn greatest_version(lines: [Line]) -> Version? {
   claim if result is some(found) {
     is_in_heading(found, lines) and is_below_no_heading(found, lines)
   } else {
-    every line in lines { line is not :section(:release(_)) }
+    every line in lines { line.role is not :section(:release(_)) }
   }
 
   var greatest: Version? = none
   for line in lines {
-    if line is :section(:release(version)) { keep_greater(edit greatest, version) }
+    if line.role is :section(:release(version)) { keep_greater(edit greatest, version) }
   }
 
   greatest
@@ -150,7 +148,7 @@ fn greatest_stable_version(lines: [Line]) -> Version? {
 
   var greatest: Version? = none
   for line in lines {
-    if line is :section(:release(version)) and not version.is_pre_release() {
+    if line.role is :section(:release(version)) and not version.is_pre_release() {
       keep_greater(edit greatest, version)
     }
   }
@@ -202,7 +200,7 @@ fn sections_that_count(lines: [Line], last_stable: Version?) -> List<Section> {
 
   var sections = List<Section>()
   for index, line in lines {
-    :section(heading) = line else continue
+    :section(heading) = line.role else continue
     is_released =
       heading is :release(version) and last_stable is some(stable) and not stable.precedes(version)
     if not is_released { sections.push(section_at(lines, index)) }
@@ -216,7 +214,7 @@ fn section_at(lines: [Line], heading_index: Size) -> Section {
   claim result.heading_index == heading_index and is_section_of(result, lines)
 
   below = lines[heading_index + 1..]
-  size = below.find_where(line => line is :section(_)) else below.size
+  size = below.find_where(line => line.role is :section(_)) else below.size
   Section { heading_index, body: below[..size] }
 }
 
@@ -224,13 +222,13 @@ fn Section.line_number(self, body_index: Size) -> Int { @heading_index + body_in
 
 fn add_entries(edit changes: Changes, section: Section) fails InvalidChangelog {
   claim if changes.entries.size > old changes.entries.size {
-    any line in section.body { line is :entry(_) }
+    any line in section.body { line.role is :entry(_) }
   }
 
   var group_kind: Kind? = none
   for index, line in section.body {
     line_number = section.line_number(index)
-    match line {
+    match line.role {
       :group(kind) => {
         group_kind = kind else fail :unknown_group(line_number)
 
@@ -241,7 +239,7 @@ fn add_entries(edit changes: Changes, section: Section) fails InvalidChangelog {
         kind = group_kind else fail :entry_outside_group(line_number)
         changes.add(summary, kind, line_number)
       }
-      :text(_) if line.is_misspelled_group() => fail :unknown_group(line_number)
+      :text(_) if line.role.is_misspelled_group() => fail :unknown_group(line_number)
       else => {}
     }
   }
@@ -260,12 +258,12 @@ fn Changes.add(edit self, summary: Str, group_kind: Kind, line_number: Int) {
 fn first_warning(sections: [Section]) -> Int? {
   claim if result is none {
     every section in sections {
-      every line in section.body { not line.warns() }
+      every line in section.body { not line.role.warns() }
     }
   }
 
   for section in sections {
-    if section.body.find_where(line => line.warns()) is some(index) {
+    if section.body.find_where(line => line.role.warns()) is some(index) {
       return section.line_number(index)
     }
   }
@@ -277,13 +275,14 @@ fn section_has_entry(lines: [Line], heading_index: Size) -> Bool {
   require heading_index < lines.size
   claim result == is_entry_in_section(lines, heading_index)
 
-  lines[heading_index + 1..].first_where(line => line is :section(_) | :entry(_)) is some(:entry(_))
+  lines[heading_index + 1..].first_where(line => line.role is :section(_) | :entry(_))?.role
+    is some(:entry(_))
 }
 
 fn group_has_only_text(below_heading: [Line]) -> Bool {
   var has_text = false
   for line in below_heading {
-    match line {
+    match line.role {
       :section(_) | :group(_) => break
       :entry(_) => return false
       :opening(_) | :enclosed | :closing | :text(_) => has_text = true
@@ -300,16 +299,16 @@ spec fn is_section_of(section: Section, lines: [Line]) -> Bool {
   end = section.heading_index + 1 + section.body.size
   is_under(lines, end, section.heading_index)
     and section.body == lines[section.heading_index + 1..end]
-    and (end == lines.size or lines[end] is :section(_))
+    and (end == lines.size or lines[end].role is :section(_))
 }
 
 spec fn is_in_heading(version: Version, lines: [Line]) -> Bool {
-  any line in lines { line == :section(:release(version)) }
+  any line in lines { line.role == :section(:release(version)) }
 }
 
 spec fn is_below_no_heading(version: Version, lines: [Line]) -> Bool {
   every line in lines {
-    if line is :section(:release(other)) { not is_lower(version, other) }
+    if line.role is :section(:release(other)) { not is_lower(version, other) }
   }
 }
 
@@ -318,7 +317,7 @@ spec fn is_last_stable(last_stable: Version?, lines: [Line]) -> Bool {
     stable.pre_release.size == 0 and is_in_heading(stable, lines)
   })
     and every line in lines {
-      if line is :section(:release(version)) and version.pre_release.size == 0 {
+      if line.role is :section(:release(version)) and version.pre_release.size == 0 {
         last_stable is some(stable) and not is_lower(stable, version)
       }
     }
@@ -326,7 +325,7 @@ spec fn is_last_stable(last_stable: Version?, lines: [Line]) -> Bool {
 
 spec fn has_warning(lines: [Line], last_stable: Version?) -> Bool {
   any index, line in lines {
-    is_under_heading_that_counts(lines, index, last_stable) and line.warns()
+    is_under_heading_that_counts(lines, index, last_stable) and line.role.warns()
   }
 }
 
@@ -339,16 +338,18 @@ spec fn is_under_heading_that_counts(lines: [Line], index: Int, last_stable: Ver
 // Whether no other section starts between the heading and this line.
 spec fn is_under(lines: [Line], index: Int, heading_index: Int) -> Bool {
   0 <= heading_index < index <= lines.size
-    and every between in heading_index + 1..index { lines[between] is not :section(_) }
+    and every between in heading_index + 1..index { lines[between].role is not :section(_) }
 }
 
 spec fn counts(line: Line, last_stable: Version?) -> Bool {
-  line is :section(heading)
+  line.role is :section(heading)
     and if heading is :release(version) and last_stable is some(stable) {
       is_lower(stable, version)
     }
 }
 
 spec fn is_entry_in_section(lines: [Line], heading_index: Int) -> Bool {
-  any index, line in lines { line is :entry(_) and is_under(lines, index, heading_index) }
+  any index, line in lines {
+    line.role is :entry(_) and is_under(lines, index, heading_index)
+  }
 }

@@ -1,7 +1,7 @@
 import ./lines { classify }
 
-// As in the ticket, " / " stands for a line ending.
-fn outline_of(text: Str) -> Outline { read_outline(classify(text.split_text(" / "))) }
+// In these texts, " / " stands for a line ending.
+fn outline_of(text: Str) -> Outline { read_outline(classify(text.replace(" / ", "\n"))) }
 
 test "the last version is the greatest in any heading, wherever it stands" {
   (headings, last) = each(

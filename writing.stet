@@ -7,40 +7,33 @@ import ./changelog_spec {
   is_last_version, is_last_version_at, is_outside_blocks, is_section, nesting_after, nesting_at,
   unmarked,
 }
-import ./lines { Line, is_unreleased_label, without_mark }
+import ./lines { Line, is_classified, is_unreleased_label, raw_lines_of, without_mark }
 import ./version { Version, first_fault, is_lower, spelling, spelling_is_one_word }
 
 // The line `[Unreleased]: URL/compare/OLD...HEAD`, in pieces that keep its spelling. OLD is
 // `tag_prefix` and then `version`.
 type Link { label: Str, url: Str, tag_prefix: Str, version: Str, trailing_space: Str }
 
-// Takes a text that was split at each LF, and what each of those lines is. Returns the new text.
-pub fn add_release(
-  text_lines: [Str],
-  lines: [Line],
-  unreleased_index: Size,
-  version: Version,
-  date: Str,
-) -> Text {
-  require unreleased_index < lines.size, lines.size == text_lines.size
+// Returns the new text.
+pub fn add_release(lines: [Line], unreleased_index: Size, version: Version, date: Str) -> Text {
+  require unreleased_index < lines.size
 
   // These aren't `proved require`s, since each user's release would have to prove those again.
+  spec before = raw_lines_of(lines)
   spec is_well_read = unreleased_index + 1 < lines.size
-    and is_first_section(text_lines, unreleased_index)
-    and (every line in text_lines { not line.has('\n') })
-    and every index, line in lines {
-      if line is :text(_) { is_outside_blocks(text_lines, index) }
-    }
+    and is_first_section(before, unreleased_index)
+    and (every raw in before { not raw.has('\n') })
+    and is_classified(lines)
 
   claim if is_well_read and not date.has('\n') {
-    is_only_release_added(text_lines, result.bytes.parts('\n'), version, date)
+    is_only_release_added(before, result.bytes.parts('\n'), version, date)
   }
 
   proof spelling_is_one_word(version)
-  var output: List<Text> = text_lines.map(line => copy line), heading_index = unreleased_index
-  carriage_return = if text_lines[0].ends_with("\r") { "\r" } else { "" }
+  var output: List<Text> = lines.map(line => copy line.raw), heading_index = unreleased_index
+  carriage_return = if lines[0].raw.ends_with("\r") { "\r" } else { "" }
 
-  if find_link(text_lines, lines) is some((index, link)) {
+  if find_link(lines) is some((index, link)) {
     compare = "{link.url}/compare/{link.tag_prefix}"
     output[index] = "{link.label}: {compare}{version}...HEAD{link.trailing_space}"
     release_link = "[{version}]: {compare}{link.version}...{link.tag_prefix}{version}"
@@ -48,8 +41,8 @@ pub fn add_release(
     if index < unreleased_index { heading_index += 1 }
 
     spec start = link.label.size + ": ".size + compare.size
-    prove is_link(text_lines[index], start, start + link.version.size)
-    proof if is_well_read { link_moves_no_section(text_lines, output, index, version) }
+    prove is_link(before[index], start, start + link.version.size)
+    proof if is_well_read { link_moves_no_section(before, output, index, version) }
   }
 
   spec kept = output
@@ -67,9 +60,7 @@ pub fn add_release(
     output[..heading_index + 1] + output[heading_index + 3..] == kept
   }
 
-  prove if is_well_read {
-    is_added_under(text_lines, output, heading_index, version, date)
-  }
+  prove if is_well_read { is_added_under(before, output, heading_index, version, date) }
 
   output.join("\n")
 }
@@ -87,14 +78,13 @@ fn insert_after(edit lines: List<Text>, index: Size, line: Str, carriage_return:
   }
 }
 
-fn find_link(text_lines: [Str], lines: [Line]) -> (Size, Link)? {
-  require lines.size == text_lines.size
+fn find_link(lines: [Line]) -> (Size, Link)? {
   claim if result is some((index, link)) {
-    index < lines.size and lines[index] is :text(_) and is_spelled(text_lines[index], link)
+    index < lines.size and lines[index].role is :text(_) and is_spelled(lines[index].raw, link)
   }
 
   for index, line in lines {
-    if line is :text(_) and read_link(text_lines[index]) is some(link) { return (index, link) }
+    if line.role is :text(_) and read_link(line.raw) is some(link) { return (index, link) }
   }
 
   none

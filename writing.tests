@@ -3,10 +3,10 @@ import ./lines { classify }
 const heading = "## [1.5.0] - 2027-01-07"
 
 fn with_release(text: Str) -> Text {
-  text_lines = text.split('\n').list()
-  lines = classify(text_lines)
-  unreleased_index = lines.find_where(line => line is :section(_)) else panic("it needs a section")
-  add_release(text_lines, lines, unreleased_index, Version.parse("1.5.0"), "2027-01-07")
+  lines = classify(text)
+  unreleased_index =
+    lines.find_where(line => line.role is :section(_)) else panic("it needs a section")
+  add_release(lines, unreleased_index, Version.parse("1.5.0"), "2027-01-07")
 }
 
 test "a blank line and the heading go directly after the Unreleased heading" {

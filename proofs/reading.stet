@@ -3,17 +3,16 @@
 part of reading
 
 // A warning that the claims find in the text is one that the code finds in its lines.
-pub proof fn warning_is_read(text_lines: [[u8]], lines: [Line], last_stable: Version?) {
-  require lines.size == text_lines.size, is_last_stable(last_stable, lines)
-  require every index, line in lines {
-    describes(line, text_lines[index], is_outside_blocks(text_lines, index))
-  }
+pub proof fn warning_is_read(lines: [Line], last_stable: Version?) {
+  spec raw_lines = raw_lines_of(lines)
 
-  claim if warns_in_section_that_counts(text_lines) { has_warning(lines, last_stable) }
+  require is_classified(lines), is_last_stable(last_stable, lines)
+
+  claim if warns_in_section_that_counts(raw_lines) { has_warning(lines, last_stable) }
 
   prove every index in 0..lines.size {
     every above in 0..index {
-      if is_in_section_that_counts(text_lines, index, above) {
+      if is_in_section_that_counts(raw_lines, index, above) {
         counts(lines[above], last_stable)
           and is_under_heading_that_counts(lines, index, last_stable)
       }
