@@ -14,67 +14,93 @@ import ./version { Version, first_fault, is_lower, spelling, spelling_is_one_wor
 // `tag_prefix` and then `version`.
 type Link { label: Str, url: Str, tag_prefix: Str, version: Str, trailing_space: Str }
 
+// Lines are split at each LF, so this is all that an added line holds of its ending.
+table Ending | carriage_return: Str {
+  lf         | ""
+  crlf       | "\r"
+}
+
 // Returns the new text.
 pub fn add_release(lines: [Line], unreleased_index: Size, version: Version, date: Str) -> Text {
   require unreleased_index < lines.size
 
-  // These aren't `proved require`s, since each user's release would have to prove those again.
-  spec before = raw_lines_of(lines)
-  spec is_well_read = unreleased_index + 1 < lines.size
-    and is_first_section(before, unreleased_index)
-    and (every raw in before { not raw.has('\n') })
-    and is_classified(lines)
-
-  claim if is_well_read and not date.has('\n') {
-    is_only_release_added(before, result.bytes.parts('\n'), version, date)
+  // This isn't a `proved require`, since each user's release would have to prove that again.
+  claim if is_well_read(lines, unreleased_index) and not date.has('\n') {
+    is_only_release_added(raw_lines_of(lines), result.bytes.parts('\n'), version, date)
   }
+
+  ending: Ending = if lines[0].raw.ends_with("\r") { :crlf } else { :lf }
+  var raw_lines: List<Text> = lines.map(line => copy line.raw), heading_index = unreleased_index
+  if find_link(lines) is some((index, link)) {
+    move_link(edit raw_lines, index, link, version, ending)
+    if index < unreleased_index { heading_index += 1 }
+    proof if is_classified(lines) {
+      link_moves_no_section(raw_lines_of(lines), raw_lines, index, version)
+    }
+  }
+
+  add_heading(edit raw_lines, heading_index, version, date, ending)
+  raw_lines.join("\n")
+}
+
+// Puts the new version in the link on this line, and adds the release's own link after it.
+fn move_link(
+  edit raw_lines: List<Text>,
+  index: Size,
+  link: Link,
+  version: Version,
+  ending: Ending,
+) {
+  require index < raw_lines.size
+  claim raw_lines.size == old raw_lines.size + 1
+  claim if is_spelled((old raw_lines)[index], link) {
+    (if is_outside_blocks(old raw_lines, index) {
+      is_link_moved(old raw_lines, raw_lines, index, version)
+    }) and if are_single_lines(old raw_lines) { are_single_lines(raw_lines) }
+  }
+
+  spec before = raw_lines[index]
+  compare = "{link.url}/compare/{link.tag_prefix}"
+  raw_lines[index] = "{link.label}: {compare}{version}...HEAD{link.trailing_space}"
+  release_link = "[{version}]: {compare}{link.version}...{link.tag_prefix}{version}"
+  insert_after(edit raw_lines, index, release_link, ending)
 
   proof spelling_is_one_word(version)
-  var output: List<Text> = lines.map(line => copy line.raw), heading_index = unreleased_index
-  carriage_return = if lines[0].raw.ends_with("\r") { "\r" } else { "" }
+  proof link_has_version(before, link)
+}
 
-  if find_link(lines) is some((index, link)) {
-    compare = "{link.url}/compare/{link.tag_prefix}"
-    output[index] = "{link.label}: {compare}{version}...HEAD{link.trailing_space}"
-    release_link = "[{version}]: {compare}{link.version}...{link.tag_prefix}{version}"
-    insert_after(edit output, index, release_link, carriage_return)
-    if index < unreleased_index { heading_index += 1 }
-
-    spec start = link.label.size + ": ".size + compare.size
-    prove is_link(before[index], start, start + link.version.size)
-    proof if is_well_read { link_moves_no_section(before, output, index, version) }
+// Adds a blank line and the release's heading under the line with this index.
+fn add_heading(
+  edit raw_lines: List<Text>,
+  index: Size,
+  version: Version,
+  date: Str,
+  ending: Ending,
+) {
+  require index < raw_lines.size
+  claim if is_first_section(old raw_lines, index) and index + 1 < old raw_lines.size {
+    is_first_section(raw_lines, index)
+      and is_heading_added(raw_lines, index, version, date)
+      and raw_lines[..index + 1] + raw_lines[index + 3..] == old raw_lines
   }
 
-  spec kept = output
-  prove if is_well_read {
-    is_first_section(kept, heading_index) and heading_index + 1 < kept.size
-  }
+  claim if are_single_lines(old raw_lines) and not date.has('\n') { are_single_lines(raw_lines) }
 
-  prove if is_well_read {
-    every line in kept { not line.has('\n') }
-  }
-
-  insert_after(edit output, heading_index, "", carriage_return)
-  insert_after(edit output, heading_index + 1, "## [{version}] - {date}", carriage_return)
-  prove if is_well_read {
-    output[..heading_index + 1] + output[heading_index + 3..] == kept
-  }
-
-  prove if is_well_read { is_added_under(before, output, heading_index, version, date) }
-
-  output.join("\n")
+  insert_after(edit raw_lines, index, "", ending)
+  insert_after(edit raw_lines, index + 1, "## [{version}] - {date}", ending)
+  proof spelling_is_one_word(version)
 }
 
 // The last line has no ending. If a line is added after it, it gets one and the new line doesn't.
-fn insert_after(edit lines: List<Text>, index: Size, line: Str, carriage_return: Str) {
-  require index < lines.size
-  claim lines.size == old lines.size + 1
+fn insert_after(edit raw_lines: List<Text>, index: Size, added: Str, ending: Ending) {
+  require index < raw_lines.size
+  claim raw_lines.size == old raw_lines.size + 1
 
-  if index == lines.size - 1 {
-    lines[index] += carriage_return
-    lines.push(line)
+  if index == raw_lines.size - 1 {
+    raw_lines[index] += ending.carriage_return
+    raw_lines.push(added)
   } else {
-    lines.insert(index + 1, line + carriage_return)
+    raw_lines.insert(index + 1, added + ending.carriage_return)
   }
 }
 
@@ -90,10 +116,10 @@ fn find_link(lines: [Line]) -> (Size, Link)? {
   none
 }
 
-fn read_link(line: Str) -> Link? {
-  claim if result is some(link) { is_spelled(line, link) }
+fn read_link(raw: Str) -> Link? {
+  claim if result is some(link) { is_spelled(raw, link) }
 
-  (label, target) = line.cut_text(": ")
+  (label, target) = raw.cut_text(": ")
   if not is_unreleased_label(without_mark(label)) { return none }
 
   (url, range) = (try target).cut_last_text("/compare/")
@@ -112,8 +138,20 @@ fn read_link(line: Str) -> Link? {
   }
 }
 
-spec fn is_spelled(line: [u8], link: Link) -> Bool {
-  line
+// The first section's heading is at this index, and isn't the last line.
+spec fn is_well_read(lines: [Line], unreleased_index: Int) -> Bool {
+  is_classified(lines)
+    and are_single_lines(raw_lines_of(lines))
+    and is_first_section(raw_lines_of(lines), unreleased_index)
+    and unreleased_index + 1 < lines.size
+}
+
+spec fn are_single_lines(raw_lines: [[u8]]) -> Bool {
+  every raw in raw_lines { not raw.has('\n') }
+}
+
+spec fn is_spelled(raw: [u8], link: Link) -> Bool {
+  raw
       == link.label.bytes
         + ": "
         + link.url
@@ -151,9 +189,14 @@ pub spec fn is_added_under(
   if not is_first_section(after, index) or index + 3 > after.size { return false }
 
   kept = after[..index + 1] + after[index + 3..]
-  (after[index + 1] == "" or after[index + 1] == "\r")
-    and after[index + 2] == "## [" + spelling(version) + "] - " + date + after[index + 1]
+  is_heading_added(after, index, version, date)
     and (kept == before or any at in 0..before.size { is_link_moved(before, kept, at, version) })
+}
+
+spec fn is_heading_added(after: [[u8]], index: Int, version: Version, date: [u8]) -> Bool {
+  0 <= index < after.size - 2
+    and (after[index + 1] == "" or after[index + 1] == "\r")
+    and after[index + 2] == "## [" + spelling(version) + "] - " + date + after[index + 1]
 }
 
 // One line has the new version in its link, and a link to the release follows it.

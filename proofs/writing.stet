@@ -20,6 +20,11 @@ proof fn same_lines_nest_alike(a: [[u8]], a_start: Int, b: [[u8]], b_start: Int,
   if size > 0 { same_lines_nest_alike(a, a_start, b, b_start, size - 1) }
 }
 
+proof fn link_has_version(raw: [u8], link: Link) {
+  spec start = (link.label.bytes + ": " + link.url + "/compare/" + link.tag_prefix).size
+  claim if is_spelled(raw, link) { is_link(raw, start, start + link.version.size) }
+}
+
 proof fn relinked_line_is_plain(before: [u8], after: [u8], version: Version, was_last: Bool) {
   require is_relinked(before, after, version, was_last)
   claim is_plain(before) and is_plain(after)
