@@ -10,15 +10,14 @@ part cutting
 
 import time
 import ./changelog_spec {
-  has_unreleased_entry, is_above_headings, is_first_section, is_heading_at, is_last_version,
-  is_last_version_at, warns_in_section_that_counts,
+  has_unreleased_entry, is_above_headings, is_last_version, warns_in_section_that_counts,
 }
 import ./entries { decides, find_deciding, most_serious_kind }
 import ./lines { classify }
-import ./reading { read_outline, warning_is_read }
+import ./reading { last_version_is_read, read_outline, unreleased_is_read, warning_is_read }
 import ./version {
-  first_fault, fits_identifier_grammar, identifiers_are_lower, is_digits, is_identifier, is_lower,
-  is_numeric, not_above_is_below, numbers_spelling, parse_build,
+  first_fault, fits_identifier_grammar, identifiers_are_lower, is_digits, is_identifier, is_numeric,
+  numbers_spelling, parse_build,
 }
 import ./writing { add_release, is_only_release_added }
 

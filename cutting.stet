@@ -45,30 +45,12 @@ pub fn cut_release(
   is_repeat = not outline.has_unreleased_entries and is_on_channel(outline.last, channel)
   entries: [Entry] = if is_repeat { [] } else { outline.changes.entries }
   release = release_after(outline.last, outline.last_stable, entries, channel, build, target)
-  prove every other: Version {
-    if not is_lower(outline.last, other) { is_lower(other, release.version) }
-  } by {
-    not_above_is_below(other, outline.last, release.version)
-  }
 
-  // The outline agrees with how the claims read the text.
-  prove is_first_section(before, outline.unreleased_index)
-  prove if outline.has_unreleased_entries { has_unreleased_entry(before) }
-  proof warning_is_read(lines, outline.last_stable)
-  prove if warns_in_section_that_counts(before) { release.decided_by.kind == :breaking }
-  prove if not outline.has_unreleased_entries {
-    any index in 0..before.size {
-      is_heading_at(before, index, outline.last)
-        and lines[index].role == :section(:release(outline.last))
-    }
-  }
-
-  prove every index in 0..before.size {
-    every last: Version {
-      if not outline.has_unreleased_entries and is_last_version_at(before, index, last) {
-        last == outline.last
-      }
-    }
+  // What was found in the lines is what the claims find in the text.
+  proof {
+    unreleased_is_read(lines, outline.unreleased_index)
+    last_version_is_read(lines, outline.last, release.version)
+    warning_is_read(lines, outline.last_stable)
   }
 
   CutRelease {

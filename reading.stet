@@ -2,10 +2,13 @@
 
 part proofs/reading
 
-import ./changelog_spec { is_in_section_that_counts, warns_in_section_that_counts }
+import ./changelog_spec {
+  has_unreleased_entry, is_above_headings, is_first_section, is_in_section_that_counts,
+  is_last_version, warns_in_section_that_counts,
+}
 import ./entries { Entry, Kind }
 import ./lines { Line, is_classified, is_marked_breaking, raw_lines_of }
-import ./version { Version, is_lower, lower_is_below_the_rest }
+import ./version { Version, is_lower, lower_is_below_the_rest, not_above_is_below }
 
 // The number in a case is that of the line at fault, counting from 1.
 pub type InvalidChangelog =
