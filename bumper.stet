@@ -129,58 +129,80 @@ pub fn next(
     succeeds
   }
 
-  release_after(last, last, entries, channel, build, target)
+  release_after(last, :unknown, entries, read_request(channel, build, target))
 }
 
-// A target must be a large enough step from `baseline` for the entries. That's a changelog's last
-// stable version, if it has one. For `next` it's `last`, which allows for any stable version below.
+// The optional arguments of `next` and `cut_release`, once their spelling has been checked.
+type Request { channel: Str?, build: List<BuildIdentifier>, target: Version? }
+  where if channel is some(name) { is_channel(name) }
+
+inline fn read_request(channel: Str?, build: Str?, target: Str?) -> Request fails Refusal {
+  if channel is some(name) and not is_channel(name) { fail :bad_channel }
+
+  Request {
+    channel,
+    build: if build is some(dotted) { parse_build(dotted) else fail :bad_build } else { [] },
+    target: if target is some(text) { parse_target(text) } else { none },
+  }
+}
+
+// A changelog shows its last stable version, or that there isn't one. `next` isn't told.
+type LastStable = known(read Version?) | unknown
+
 fn release_after(
   last: Version,
-  baseline: Version?,
+  last_stable: LastStable,
   entries: [Entry],
-  channel: Str?,
-  build: Str?,
-  target: Str?,
+  take request: Request,
 ) -> Release fails Refusal {
   claim if succeeds { result.entry_index < entries.size }
 
-  if channel is some(name) and not is_channel(name) { fail :bad_channel }
-  metadata: List<BuildIdentifier> = if build is some(dotted) {
-    parse_build(dotted) else fail :bad_build
-  } else {
-    []
-  }
-
-  chosen: Version? = if target is some(text) { parse_target(text) } else { none }
-
+  Request { channel, build, target } = take request
   entry_index = find_deciding(entries) else fail :no_entries
   decided_by = entries[entry_index]
   if decided_by.kind == :internal and channel is none { fail :only_internal }
 
-  var version = if chosen is some(numbers) {
-    if not last.precedes(numbers) { fail :target_not_above_last }
-    if baseline is some(earlier) and hides_change(earlier, numbers, decided_by.kind) {
-      fail :target_hides_change
-    }
-
-    numbers
-  } else {
-    raise(last, place_to_raise(decided_by.kind, last.major))
-  }
-
-  if channel is some(name) {
-    counter = if version.has_same_numbers(last) {
-      next_counter(last.pre_release, name)
-    } else {
-      first_counter
-    }
-
-    // allow(slow-guard): a counter has at most 19 digits.
-    version.pre_release = [name, "{counter}"]
-  }
-
-  version.build = metadata
+  var version = choose_numbers(last, last_stable, decided_by.kind, target)
+  if channel is some(name) { version.pre_release = pre_release_after(last, version, name) }
+  version.build = build
   Release { version, decided_by, entry_index }
+}
+
+// Returns the stable version that has the release's three numbers.
+fn choose_numbers(
+  last: Version,
+  last_stable: LastStable,
+  kind: Kind,
+  take target: Version?,
+) -> Version fails Refusal {
+  numbers = take target else return raise(last, place_to_raise(kind, last.major))
+  if not last.precedes(numbers) { fail :target_not_above_last }
+
+  is_too_small_a_step = match last_stable {
+    :known(some(stable)) => hides_change(stable, numbers, kind)
+    :known(none) => false
+
+    // Someone may be on any stable version up to the last one, such as 3.1.0 below 3.2.0-rc.1.
+    :unknown => hides_change(last, numbers, kind)
+  }
+
+  if is_too_small_a_step { fail :target_hides_change }
+  numbers
+}
+
+// Returns the identifiers of the channel's next pre-release under these numbers.
+fn pre_release_after(last: Version, numbers: Version, channel: Str) -> List<PreReleaseIdentifier>
+    fails Refusal {
+  require is_channel(channel)
+
+  counter = if numbers.has_same_numbers(last) {
+    next_counter(last.pre_release, channel)
+  } else {
+    first_counter
+  }
+
+  // allow(slow-guard): a counter has at most 19 digits.
+  [channel, "{counter}"]
 }
 
 type Place = major | minor | patch
@@ -227,13 +249,13 @@ fn parse_target(text: Str) -> Version fails Refusal {
   target
 }
 
-// Whether a target above `baseline` is too small a step for this kind of change. It isn't compared
-// with what `raise` returns, since that can overflow where the target is fine.
-fn hides_change(baseline: Version, target: Version, kind: Kind) -> Bool {
-  place = place_to_raise(kind, baseline.major)
-  not is_already_raised(baseline, place) and match place {
-    :major => target.major == baseline.major
-    :minor => target.major == baseline.major and target.minor == baseline.minor
+// Whether a target above `earlier` is too small a step from it for this kind of change. It isn't
+// compared with what `raise` returns, since that can overflow where the target is fine.
+fn hides_change(earlier: Version, target: Version, kind: Kind) -> Bool {
+  place = place_to_raise(kind, earlier.major)
+  not is_already_raised(earlier, place) and match place {
+    :major => target.major == earlier.major
+    :minor => target.major == earlier.major and target.minor == earlier.minor
     :patch => false
   }
 }

@@ -39,12 +39,15 @@ pub fn cut_release(
 
   lines = classify(text)
   outline = read_outline(lines)
+  request = read_request(channel, build, target)
 
-  // Old entries can make a pre-release final or change its channel, but can't continue it. They're
-  // left out, and not refused here, so that a misspelled argument is still reported first.
-  is_repeat = not outline.has_unreleased_entries and is_on_channel(outline.last, channel)
-  entries: [Entry] = if is_repeat { [] } else { outline.changes.entries }
-  release = release_after(outline.last, outline.last_stable, entries, channel, build, target)
+  // Old entries can make a pre-release final or change its channel, but can't continue it.
+  if not outline.has_unreleased_entries and is_on_channel(outline.last, channel) {
+    fail Refusal.no_entries
+  }
+
+  release =
+    release_after(outline.last, :known(outline.last_stable), outline.changes.entries, request)
 
   // What was found in the lines is what the claims find in the text.
   proof {
