@@ -12,32 +12,14 @@ pub proof fn printed_version_reads_back(version: Version) {
 pub proof fn spelling_has_no_fault(version: Version) {
   claim first_fault(spelling(version)) is none
 
-  spelling_cuts_apart(version)
-  numbers_split_apart(version)
-  if version.pre_release.size > 0 { identifiers_split_apart(version.pre_release) }
-  if version.build.size > 0 { identifiers_split_apart(version.build) }
-  number_reads_back(version.major, 0)
-  number_reads_back(version.minor, 0)
-  number_reads_back(version.patch, 0)
+  spelling_comes_apart(version)
 }
 
 pub proof fn spelling_is_unique(a: Version, b: Version) {
   claim if spelling(a) == spelling(b) { a == b }
 
-  spelling_cuts_apart(a)
-  spelling_cuts_apart(b)
-  numbers_split_apart(a)
-  numbers_split_apart(b)
-  if a.pre_release.size > 0 { identifiers_split_apart(a.pre_release) }
-  if b.pre_release.size > 0 { identifiers_split_apart(b.pre_release) }
-  if a.build.size > 0 { identifiers_split_apart(a.build) }
-  if b.build.size > 0 { identifiers_split_apart(b.build) }
-  number_reads_back(a.major, 0)
-  number_reads_back(a.minor, 0)
-  number_reads_back(a.patch, 0)
-  number_reads_back(b.major, 0)
-  number_reads_back(b.minor, 0)
-  number_reads_back(b.patch, 0)
+  spelling_comes_apart(a)
+  spelling_comes_apart(b)
 }
 
 pub proof fn parsed_version_reads_back(text: Str) {
@@ -49,33 +31,44 @@ pub proof fn parsed_version_reads_back(text: Str) {
 pub proof fn spelling_is_one_word(version: Version) {
   claim not spelling(version).has('\n') and not spelling(version).has(' ')
 
-  joined_has_no_space(version.pre_release)
-  joined_has_no_space(version.build)
+  joined_has_no_delimiter(version.pre_release)
+  joined_has_no_delimiter(version.build)
 }
 
-proof fn spelling_cuts_apart(version: Version) {
+// Cutting and splitting a version's spelling gives back each of its parts.
+proof fn spelling_comes_apart(version: Version) {
   spec numbers = numbers_spelling(version)
   spec release = numbers + suffix('-', version.pre_release)
+
   claim spelling(version).cut('+').0 == release
-  claim if version.build.size == 0 {
-    spelling(version).cut('+').1 is none
-  } else {
-    spelling(version).cut('+').1 == some(version.build.join("."))
-  }
-
+  claim is_dotted(spelling(version).cut('+').1, version.build)
   claim release.cut('-').0 == numbers
-  claim if version.pre_release.size == 0 {
-    release.cut('-').1 is none
-  } else {
-    release.cut('-').1 == some(version.pre_release.join("."))
-  }
+  claim is_dotted(release.cut('-').1, version.pre_release)
+  claim numbers.parts('.')
+    == [decimal(version.major), decimal(version.minor), decimal(version.patch)]
+  claim is_numeral_of(decimal(version.major), version.major)
+    and is_numeral_of(decimal(version.minor), version.minor)
+    and is_numeral_of(decimal(version.patch), version.patch)
 
-  joined_has_no_plus(version.pre_release)
+  joined_has_no_delimiter(version.pre_release)
+  if version.pre_release.size > 0 { identifiers_split_apart(version.pre_release) }
+  if version.build.size > 0 { identifiers_split_apart(version.build) }
+  number_reads_back(version.major, 0)
+  number_reads_back(version.minor, 0)
+  number_reads_back(version.patch, 0)
 }
 
-proof fn numbers_split_apart(version: Version) {
-  claim numbers_spelling(version).parts('.')
-    == [decimal(version.major), decimal(version.minor), decimal(version.patch)]
+// Whether the text splits into these identifiers, or is absent because there are none.
+spec fn is_dotted(text: [u8]?, identifiers: [[u8]]) -> Bool {
+  if text is some(dotted) {
+    identifiers.size > 0 and dotted.parts('.') == identifiers
+  } else {
+    identifiers.size == 0
+  }
+}
+
+spec fn is_numeral_of(text: [u8], number: Int) -> Bool {
+  number_fault(text) is none and value_of_digits(text, 10) == number
 }
 
 proof fn identifiers_split_apart(identifiers: [[u8]]) {
@@ -88,12 +81,10 @@ proof fn identifiers_split_apart(identifiers: [[u8]]) {
   if others.size > 0 { identifiers_split_apart(others) }
 }
 
-proof fn joined_has_no_plus(identifiers: [[u8]]) {
-  require every identifier in identifiers { fits_identifier_grammar(identifier) }
-  claim not identifiers.join(".").has('+')
-}
+proof fn joined_has_no_delimiter(identifiers: [[u8]]) {
+  spec joined = identifiers.join(".")
 
-proof fn joined_has_no_space(identifiers: [[u8]]) {
   require every identifier in identifiers { fits_identifier_grammar(identifier) }
-  claim not identifiers.join(".").has('\n') and not identifiers.join(".").has(' ')
+
+  claim not joined.has('+') and not joined.has(' ') and not joined.has('\n')
 }
