@@ -11,7 +11,7 @@ pub spec fn unmarked(line: [u8]) -> [u8] {
   if line.starts_with("\u{feff}") { line[3..] } else { line }
 }
 
-pub spec fn content_of(line: [u8]) -> [u8] { unmarked(line).trim_end_chars(whitespace) }
+spec fn content_of(line: [u8]) -> [u8] { unmarked(line).trim_end_chars(whitespace) }
 
 pub spec fn is_section(line: [u8]) -> Bool { content_of(line).starts_with("## ") }
 
@@ -91,7 +91,7 @@ pub spec fn is_outside_blocks(raw_lines: [[u8]], index: Int) -> Bool {
 
 // Sections and their versions
 
-pub spec fn is_section_at(raw_lines: [[u8]], index: Int) -> Bool {
+spec fn is_section_at(raw_lines: [[u8]], index: Int) -> Bool {
   0 <= index < raw_lines.size
     and is_outside_blocks(raw_lines, index)
     and is_section(raw_lines[index])
@@ -101,7 +101,7 @@ pub spec fn is_heading_at(raw_lines: [[u8]], index: Int, version: Version) -> Bo
   is_section_at(raw_lines, index) and is_heading_of(raw_lines[index], version)
 }
 
-pub spec fn has_heading(raw_lines: [[u8]], version: Version) -> Bool {
+spec fn has_heading(raw_lines: [[u8]], version: Version) -> Bool {
   any index in 0..raw_lines.size { is_heading_at(raw_lines, index, version) }
 }
 

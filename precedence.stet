@@ -60,7 +60,7 @@ pub spec fn identifiers_are_lower(a: [[u8]], b: [[u8]]) -> Bool {
   if a[0] == b[0] { identifiers_are_lower(a[1..], b[1..]) } else { identifier_is_lower(a[0], b[0]) }
 }
 
-pub spec fn identifier_is_lower(a: [u8], b: [u8]) -> Bool {
+spec fn identifier_is_lower(a: [u8], b: [u8]) -> Bool {
   if is_numeric(a) and is_numeric(b) { return value_of_digits(a, 10) < value_of_digits(b, 10) }
   if is_numeric(a) or is_numeric(b) { return is_numeric(a) }
   a.less(b)

@@ -52,16 +52,26 @@ pub proof fn feature_is_never_a_patch(
   }
 }
 
-// Nobody misses a fix because it was numbered as something bigger.
-pub proof fn fix_is_always_a_patch(last: Version, entries: [Entry], channel: Str?, build: Str?) {
+// Unless a target asks for it, nobody misses a fix because it was numbered as something bigger.
+pub proof fn fix_without_target_is_a_patch(
+  last: Version,
+  entries: [Entry],
+  channel: Str?,
+  build: Str?,
+) {
   require every entry in entries { entry.kind is :fix | :internal }
   claim if next(last, entries, channel, build) returns release {
     release.version.major == last.major and release.version.minor == last.minor
   }
 }
 
-// No changelog makes a project promise that it's stable.
-pub proof fn major_zero_is_never_left(last: Version, entries: [Entry], channel: Str?, build: Str?) {
+// Entries alone never make a project promise that it's stable. That takes a target.
+pub proof fn major_zero_is_kept_without_target(
+  last: Version,
+  entries: [Entry],
+  channel: Str?,
+  build: Str?,
+) {
   require last.major == 0
   claim if next(last, entries, channel, build) returns release { release.version.major == 0 }
 }
@@ -85,7 +95,7 @@ pub proof fn last_build_has_no_effect(
   }
 }
 
-// What was tried as a pre-release can be released under the same numbers.
+// What was tried as a pre-release without a target can be released under the same numbers.
 pub proof fn pre_release_can_be_made_final(
   last: Version,
   entries: [Entry],
@@ -103,7 +113,7 @@ pub data Attempt { entries: List<Entry>, channel: Text, build: Text? }
 
 // However many pre-releases are made or refused on the way, a final release that's given all of
 // their entries is the one that would have been made without them. So no change is counted twice,
-// and no version is skipped. If it would have been refused, it still is.
+// and no version is skipped. If it would have been refused, it still is. No call has a target.
 pub fn release_after_pre_releases(
   start: Version,
   attempts: [Attempt],

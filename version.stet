@@ -50,7 +50,7 @@ fn is_number(text: Str) -> Bool {
   text.size > 0 and is_digits(text) and (text.size == 1 or text[0] != '0')
 }
 
-pub fn is_pre_release_identifier(text: Str) -> Bool {
+fn is_pre_release_identifier(text: Str) -> Bool {
   is_identifier(text) and (is_number(text) or not is_digits(text))
 }
 

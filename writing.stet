@@ -179,7 +179,7 @@ pub spec fn is_only_release_added(
 
 // Under the first section's heading are a blank line and the release's heading. Without those two,
 // the lines are what they were, but for the link.
-pub spec fn is_added_under(
+spec fn is_added_under(
   before: [[u8]],
   after: [[u8]],
   index: Int,
@@ -200,7 +200,7 @@ spec fn is_heading_added(after: [[u8]], index: Int, version: Version, date: [u8]
 }
 
 // One line has the new version in its link, and a link to the release follows it.
-pub spec fn is_link_moved(before: [[u8]], after: [[u8]], index: Int, version: Version) -> Bool {
+spec fn is_link_moved(before: [[u8]], after: [[u8]], index: Int, version: Version) -> Bool {
   0 <= index < before.size
     and after.size == before.size + 1
     and after[..index] == before[..index]
