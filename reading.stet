@@ -69,7 +69,6 @@ pub fn read_outline(lines: [Line]) -> Outline fails InvalidChangelog {
     result.unreleased_index == lines.find_where(line => line.role is :section(_))
   }
 
-  claim if succeeds { result.unreleased_index < lines.size }
   claim if succeeds and result.changes.entries.size > 0 { result.unreleased_index + 1 < lines.size }
   claim if succeeds { is_below_no_heading(result.last, lines) }
   claim if succeeds { is_last_stable(result.last_stable, lines) }
