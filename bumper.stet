@@ -136,6 +136,7 @@ pub fn next(
 type Request { channel: Str?, build: List<BuildIdentifier>, target: Version? }
   where if channel is some(name) { is_channel(name) }
 
+// Without `inline`, passing the Request back makes `next` a little slower.
 inline fn read_request(channel: Str?, build: Str?, target: Str?) -> Request fails Refusal {
   if channel is some(name) and not is_channel(name) { fail :bad_channel }
 

@@ -220,6 +220,7 @@ fn section_at(lines: [Line], heading_index: Size) -> Section {
   Section { heading_index, body: below[..size] }
 }
 
+// Lines are numbered from 1, and the body begins one below the heading.
 fn Section.line_number(self, body_index: Size) -> Int { @heading_index + body_index + 2 }
 
 fn add_entries(edit changes: Changes, section: Section) fails InvalidChangelog {

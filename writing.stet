@@ -52,21 +52,25 @@ fn move_link(
   ending: Ending,
 ) {
   require index < raw_lines.size
+
+  spec unmoved = (old raw_lines)[index]
+
   claim raw_lines.size == old raw_lines.size + 1
-  claim if is_spelled((old raw_lines)[index], link) {
-    (if is_outside_blocks(old raw_lines, index) {
-      is_link_moved(old raw_lines, raw_lines, index, version)
-    }) and if are_single_lines(old raw_lines) { are_single_lines(raw_lines) }
+  claim if is_spelled(unmoved, link) and is_outside_blocks(old raw_lines, index) {
+    is_link_moved(old raw_lines, raw_lines, index, version)
   }
 
-  spec before = raw_lines[index]
+  claim if is_spelled(unmoved, link) and are_single_lines(old raw_lines) {
+    are_single_lines(raw_lines)
+  }
+
   compare = "{link.url}/compare/{link.tag_prefix}"
   raw_lines[index] = "{link.label}: {compare}{version}...HEAD{link.trailing_space}"
   release_link = "[{version}]: {compare}{link.version}...{link.tag_prefix}{version}"
   insert_after(edit raw_lines, index, release_link, ending)
 
   proof spelling_is_one_word(version)
-  proof link_has_version(before, link)
+  proof link_has_version(unmoved, link)
 }
 
 // Adds a blank line and the release's heading under the line with this index.
