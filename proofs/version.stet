@@ -51,6 +51,8 @@ proof fn spelling_comes_apart(version: Version) {
     and is_numeral_of(decimal(version.patch), version.patch)
 
   joined_has_no_delimiter(version.pre_release)
+
+  // The prover can do without the first of these, but the argument is the same for both lists.
   if version.pre_release.size > 0 { identifiers_split_apart(version.pre_release) }
   if version.build.size > 0 { identifiers_split_apart(version.build) }
   number_reads_back(version.major, 0)

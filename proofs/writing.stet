@@ -51,7 +51,6 @@ proof fn link_moves_no_section(before: [[u8]], after: [[u8]], index: Int, versio
   }
 
   relinked_line_is_plain(before[index], after[index], version, index == before.size - 1)
-  prove is_plain(after[index + 1])
 
   // The lines above the link are the same, and so are those below it.
   same_lines_nest_alike(before, 0, after, 0, index)
