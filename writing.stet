@@ -20,9 +20,12 @@ table Ending | carriage_return: Str {
   crlf       | "\r"
 }
 
-// Returns the new text.
+// The two lines that take the place of the Unreleased link, which is at `index`.
+type NewLinks { index: Size, unreleased: Text, release: Text }
+
+// Returns the new text. There's a line below the Unreleased heading, since a release has an entry.
 pub fn add_release(lines: [Line], unreleased_index: Size, version: Version, date: Str) -> Text {
-  require unreleased_index < lines.size
+  require unreleased_index + 1 < lines.size
 
   // This isn't a `proved require`, since each user's release would have to prove that again.
   claim if is_well_read(lines, unreleased_index) and not date.has('\n') {
@@ -30,82 +33,60 @@ pub fn add_release(lines: [Line], unreleased_index: Size, version: Version, date
   }
 
   ending: Ending = if lines[0].raw.ends_with("\r") { :crlf } else { :lf }
-  var raw_lines: List<Text> = lines.map(line => copy line.raw), heading_index = unreleased_index
-  if find_link(lines) is some((index, link)) {
-    move_link(edit raw_lines, index, link, version, ending)
-    if index < unreleased_index { heading_index += 1 }
-    proof if is_classified(lines) {
-      link_moves_no_section(raw_lines_of(lines), raw_lines, index, version)
-    }
+  heading = "## [{version}] - {date}{ending.carriage_return}"
+  new_links = spell_new_links(lines, version, ending)
+
+  var raw_lines: List<Str> = lines.map(line => line.raw), heading_index = unreleased_index
+  if new_links is some(links) {
+    raw_lines[links.index] = links.unreleased
+    raw_lines.insert(links.index + 1, links.release)
+    if links.index < unreleased_index { heading_index += 1 }
   }
 
-  add_heading(edit raw_lines, heading_index, version, date, ending)
+  spec kept = raw_lines
+  raw_lines.insert(heading_index + 1, ending.carriage_return)
+  raw_lines.insert(heading_index + 2, heading)
+  proof if is_well_read(lines, unreleased_index) {
+    only_release_is_added(
+      raw_lines_of(lines),
+      kept,
+      raw_lines,
+      unreleased_index,
+      new_links?.index,
+      version,
+      date,
+    )
+  }
+
   raw_lines.join("\n")
 }
 
-// Puts the new version in the link on this line, and adds the release's own link after it.
-fn move_link(
-  edit raw_lines: List<Text>,
-  index: Size,
-  link: Link,
-  version: Version,
-  ending: Ending,
-) {
-  require index < raw_lines.size
-
-  spec unmoved = (old raw_lines)[index]
-
-  claim raw_lines.size == old raw_lines.size + 1
-  claim if is_spelled(unmoved, link) and is_outside_blocks(old raw_lines, index) {
-    is_link_moved(old raw_lines, raw_lines, index, version)
+// Returns none if the changelog has no Unreleased link.
+fn spell_new_links(lines: [Line], version: Version, ending: Ending) -> NewLinks? {
+  claim if result is some(links) { links.index < lines.size }
+  claim if result is some(links) {
+    raw = lines[links.index].raw
+    lines[links.index].role is :text(_)
+      and is_relinked(raw, links.unreleased, version, links.index == lines.size - 1)
+      and links.release.bytes.starts_with("[" + spelling(version) + "]: ")
+      and (raw.has('\n') or not links.unreleased.has('\n') and not links.release.has('\n'))
   }
 
-  claim if is_spelled(unmoved, link) and are_single_lines(old raw_lines) {
-    are_single_lines(raw_lines)
-  }
-
+  (index, link) = try find_link(lines)
   compare = "{link.url}/compare/{link.tag_prefix}"
-  raw_lines[index] = "{link.label}: {compare}{version}...HEAD{link.trailing_space}"
-  release_link = "[{version}]: {compare}{link.version}...{link.tag_prefix}{version}"
-  insert_after(edit raw_lines, index, release_link, ending)
+  var unreleased = "{link.label}: {compare}{version}...HEAD{link.trailing_space}"
+  var release = "[{version}]: {compare}{link.version}...{link.tag_prefix}{version}"
 
-  proof spelling_is_one_word(version)
-  proof link_has_version(unmoved, link)
-}
-
-// Adds a blank line and the release's heading under the line with this index.
-fn add_heading(
-  edit raw_lines: List<Text>,
-  index: Size,
-  version: Version,
-  date: Str,
-  ending: Ending,
-) {
-  require index < raw_lines.size
-  claim if is_first_section(old raw_lines, index) and index + 1 < old raw_lines.size {
-    is_first_section(raw_lines, index)
-      and is_heading_added(raw_lines, index, version, date)
-      and raw_lines[..index + 1] + raw_lines[index + 3..] == old raw_lines
-  }
-
-  claim if are_single_lines(old raw_lines) and not date.has('\n') { are_single_lines(raw_lines) }
-
-  insert_after(edit raw_lines, index, "", ending)
-  insert_after(edit raw_lines, index + 1, "## [{version}] - {date}", ending)
-  proof spelling_is_one_word(version)
-}
-
-// The last line has no ending. If a line is added after it, it gets one and the new line doesn't.
-fn insert_after(edit raw_lines: List<Text>, index: Size, added: Str, ending: Ending) {
-  require index < raw_lines.size
-  claim raw_lines.size == old raw_lines.size + 1
-
-  if index == raw_lines.size - 1 {
-    raw_lines[index] += ending.carriage_return
-    raw_lines.push(added)
+  // The last line has no ending. If that's the link, it gets one and the line after it doesn't.
+  if index == lines.size - 1 {
+    unreleased += ending.carriage_return
   } else {
-    raw_lines.insert(index + 1, added + ending.carriage_return)
+    release += ending.carriage_return
   }
+
+  proof spelling_is_one_word(version)
+  proof link_has_version(lines[index].raw, link)
+  NewLinks { index, unreleased, release }
 }
 
 fn find_link(lines: [Line]) -> (Size, Link)? {
@@ -142,12 +123,10 @@ fn read_link(raw: Str) -> Link? {
   }
 }
 
-// The first section's heading is at this index, and isn't the last line.
 spec fn is_well_read(lines: [Line], unreleased_index: Int) -> Bool {
   is_classified(lines)
     and are_single_lines(raw_lines_of(lines))
     and is_first_section(raw_lines_of(lines), unreleased_index)
-    and unreleased_index + 1 < lines.size
 }
 
 spec fn are_single_lines(raw_lines: [[u8]]) -> Bool {

@@ -57,6 +57,38 @@ proof fn link_moves_no_section(before: [[u8]], after: [[u8]], index: Int, versio
   same_lines_nest_alike(before, index + 1, after, index + 2, before.size - index - 1)
 }
 
+// `kept` is the lines once any link has been moved, and `after` has the release's heading too.
+proof fn only_release_is_added(
+  before: [[u8]],
+  kept: [[u8]],
+  after: [[u8]],
+  unreleased_index: Int,
+  link_index: Size?,
+  version: Version,
+  date: [u8],
+) {
+  spec index = unreleased_index
+    + if link_index is some(at) and at < unreleased_index { 1 } else { 0 }
+
+  require is_first_section(before, unreleased_index)
+  require if link_index is some(at) {
+    is_link_moved(before, kept, at, version)
+  } else {
+    kept == before
+  }
+
+  require is_heading_added(after, index, version, date),
+    after[..index + 1] + after[index + 3..] == kept
+
+  claim is_only_release_added(before, after, version, date)
+  claim if are_single_lines(kept) and not date.has('\n') { are_single_lines(after) }
+
+  if link_index is some(at) { link_moves_no_section(before, kept, at, version) }
+  same_lines_nest_alike(kept, 0, after, 0, index + 1)
+  prove is_added_under(before, after, index, version, date)
+  spelling_is_one_word(version)
+}
+
 pub proof fn release_reads_back(before: [[u8]], after: [[u8]], version: Version, date: [u8]) {
   require is_only_release_added(before, after, version, date), is_above_headings(before, version)
   claim is_last_version(after, version) and not has_unreleased_entry(after)
