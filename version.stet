@@ -63,7 +63,11 @@ pub fn Version.parse(text: Str) -> Version fails InvalidVersion {
   // Build metadata is cut off first, since it may have hyphens.
   (release, build) = text.cut('+')
   (numbers, pre_release) = release.cut('-')
-  [major, minor, patch] = numbers.split('.').list() else fail :not_three_numbers
+
+  // Every heading in a changelog is parsed, so the parts aren't collected in a list.
+  var parts = numbers.split('.')
+  (some(major), some(minor), some(patch), none) =
+    (parts.next(), parts.next(), parts.next(), parts.next()) else fail :not_three_numbers
   prove numbers == major + "." + minor + "." + patch
 
   Version {
