@@ -22,7 +22,6 @@
 - A version's own channel is its pre-release's first identifier, and its counter is the second, even if another tool made it. On the channel `rc`, 1.0.0-rc is followed by 1.0.0-rc.1, and 1.0.0-rc.3.linux by 1.0.0-rc.4. After 1.0.0-rc.final or 1.0.0-rc1 that channel is refused, since rc.1 is lower.
 - Empty build metadata, an empty channel or an empty target is refused, and isn't taken to mean none.
 - A target can be used where the entries' own numbers would be too large, as 2.0.0 can for a fix after 1.4.9223372036854775807.
-- If several kinds of `Refusal` apply, the first in README.md's table of them is the one that's reported.
 - A release's date isn't compared with today or with the changelog's other dates.
 - In a changelog, any ASCII whitespace at the end of a line is ignored, as spaces are, and so is a byte order mark at its start. Both are kept in the new text.
 - A heading has just one space after its `##` or `###`. With more, it doesn't fit or is an unknown group.

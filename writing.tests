@@ -36,6 +36,10 @@ test "a line that only resembles the link is passed over" {
     "[Unreleased]: u/compare/v1.4...HEAD",
     "[Unreleased]: u/compare/v1.4.2..HEAD",
     "[Unreleased]: u/compare/v1.4.2...head",
+    "[Unreleased]: u/compare/v1.4.2...main",
+    "[Unreleased]: u/compare/app-v1.4.2...HEAD",
+    "[Unreleased]: u/compare/v1.4.2...HEAD \"Title\"",
+    "[Unreleased]: <u/compare/v1.4.2...HEAD>",
     "[Unreleased]: u/compare/v1.4.2...HEAD?w=1",
     "[Unreleased]: u/commits/v1.4.2...HEAD",
     "[Unreleased]:u/compare/v1.4.2...HEAD",

@@ -5,6 +5,7 @@ import re
 import subprocess
 import tempfile
 import unittest
+from datetime import datetime, timezone
 from pathlib import Path
 
 PACKAGE = Path(__file__).resolve().parent.parent
@@ -16,6 +17,18 @@ def readme_table(first_heading):
     pattern = rf"^\| `?{first_heading}`? \|.*\n.*\n((?:\|.*\n)+)"
     [rows] = re.findall(pattern, README, re.M)
     return [[cell.strip(" `") for cell in row.split("|")[1:-1]] for row in rows.splitlines()]
+
+
+def readme_blocks(language):
+    return re.findall(rf"^```{language}\n(.*?)^```$", README, re.M | re.S)
+
+
+def promised_output(example):
+    return re.findall(r"Console\.print\(.*\)  // (.*)", example)
+
+
+def today():
+    return datetime.now(timezone.utc).date().isoformat()
 
 
 class AsAUser(unittest.TestCase):
@@ -44,22 +57,49 @@ class AsAUser(unittest.TestCase):
         self.assertEqual(ran.returncode, 0, ran.stdout + ran.stderr)
         self.assertEqual(ran.stdout.splitlines(), lines)
 
-    def assert_release_prints(self, source, lines):
+    def save_script(self, source):
         (self.project / "src").mkdir(exist_ok=True)
         (self.project / "src/main.stet").write_text(source)
+
+    def assert_release_prints(self, source, lines):
+        self.save_script(source)
         released = self.stet("release")
         self.assertEqual(released.returncode, 0, released.stdout + released.stderr)
 
         ran = subprocess.run(
-            [self.project / "out/main"], capture_output=True, text=True, timeout=120
+            [self.project / "out/main"],
+            cwd=self.project, capture_output=True, text=True, timeout=120,
         )
         self.assertEqual((ran.returncode, ran.stdout.splitlines()), (0, lines), ran.stderr)
 
-    def test_the_readme_examples_are_released_and_print_what_their_comments_say(self):
-        examples = re.findall(r"^```stet\n(.*?)^```$", README, re.M | re.S)
-        self.assertEqual(len(examples), 3)
+    def test_the_first_readme_example_cuts_its_changelog_once_and_is_released(self):
+        script = readme_blocks("stet")[0]
+        before, after = readme_blocks("markdown")
+        changelog = self.project / "CHANGELOG.md"
+        changelog.write_text(before)
+        self.save_script(script)
+
+        # The script reads the clock, and midnight may pass while it runs.
+        first_day = today()
+        ran = self.stet("run")
+        saved = changelog.read_text()
+        self.assertEqual((ran.returncode, ran.stdout.splitlines()), (0, promised_output(script)))
+        self.assertIn(saved, [after.replace("2027-01-07", day) for day in (first_day, today())])
+
+        again = self.stet("run")
+        self.assertEqual((again.returncode, changelog.read_text()), (1, saved))
+        self.assertIn("error: there are no changelog entries to release", again.stderr)
+
+        changelog.write_text(before)
+        self.stet("needs", "--fix")
+        self.assert_release_prints(script, promised_output(script))
+        self.assertIn("## [1.5.0] - ", changelog.read_text())
+
+    def test_the_other_readme_examples_are_released_and_print_what_their_comments_say(self):
+        examples = readme_blocks("stet")[1:]
+        self.assertEqual(len(examples), 2)
         for example in examples:
-            promised = re.findall(r"Console\.print\(.*\)  // (.*)", example)
+            promised = promised_output(example)
             self.assertTrue(promised)
             self.assert_release_prints(example, promised)
 
